@@ -1,0 +1,73 @@
+// The days that a plan covers. Everywhere else a day is a number, which counts from the plan's
+// first day, so a day before the plan is negative.
+
+import time { Date }
+import zone
+
+// No two dates are further apart than this.
+pub const most_days = 3_652_424
+
+// The days from `first` to `last`, including both.
+pub data Span { first: Int, last: Int } where first <= last
+
+pub fn Span.has(self, day: Int) -> Bool { @first <= day <= @last }
+
+pub fn Span.size(self) -> Int { @last - @first + 1 }
+
+pub type Weekday = monday | tuesday | wednesday | thursday | friday | saturday | sunday
+
+pub const monday_to_friday: List<Weekday> = [:monday, :tuesday, :wednesday, :thursday, :friday]
+
+// A plan starts and ends in class, so every break has a day to collect the hamster and a day to
+// bring it back.
+pub type Calendar { pub readonly first: Date, pub readonly is_open: List<Bool> }
+  claim @is_open.size > 0 and @is_open[0] and @is_open[@is_open.size - 1]
+
+pub type CalendarError = ends_before_it_starts | starts_closed | ends_closed
+
+pub fn is_school_day(date: Date, day: Int, week: [Weekday], closed: [Span]) -> Bool {
+  week.has(Weekday.all[date.weekday() - 1]) and not closed.any(span => span.has(day))
+}
+
+pub fn Calendar.new(first: Date, last: Date, week: [Weekday], closed: [Span]) -> Calendar {
+  // Nobody is expected in class on a day that the teacher listed as closed.
+  claim if succeeds {
+    every day, is_open in result.is_open {
+      every span in closed {
+        if span.first <= day <= span.last { not is_open }
+      }
+    }
+  }
+
+  if last < first { fail CalendarError.ends_before_it_starts }
+
+  var is_open = List<Bool>()
+  for day, date in first.through(last) { is_open.push(is_school_day(date, day, week, closed)) }
+  if is_open.first() != true { fail CalendarError.starts_closed }
+  if is_open.last() != true { fail CalendarError.ends_closed }
+
+  Calendar { first, is_open }
+}
+
+pub fn Calendar.size(self) -> Size { @is_open.size }
+
+pub fn Calendar.date(self, day: Int) -> Date {
+  require 0 <= day < @is_open.size
+
+  @first.plus_days(day) else panic("every day of a plan has a date")
+}
+
+// Returns a date such as "Mon 11 Jan 2027".
+pub fn Calendar.short_date(self, day: Int) -> Text {
+  zone.format("%a %-d %b %Y", @date(day).start_of_day())
+}
+
+// Returns a date such as "Monday 11 January 2027".
+pub fn Calendar.long_date(self, day: Int) -> Text {
+  zone.format("%A %-d %B %Y", @date(day).start_of_day())
+}
+
+pub fn Calendar.describe(self, span: Span) -> Text {
+  if span.first == span.last { return @short_date(span.first) }
+  "{@short_date(span.first)} to {@short_date(span.last)}"
+}
