@@ -1,0 +1,173 @@
+// Names the adult who has the hamster on each day. A break is a run of closed days.
+
+import ./calendar { Span }
+
+// A family that lists no free days is free on all of them, apart from those when it's away.
+pub data Family { name: Text, contact: Text? = none, free: List<Span> = [], away: List<Span> = [] }
+
+// A host is known by its place in the list of families.
+pub type Keeper = teacher | host(Size) | nobody
+
+pub spec fn has_offered(family: Family, day: Int) -> Bool {
+  (family.free.size == 0 or any span in family.free { span.first <= day <= span.last })
+    and every span in family.away { day < span.first or day > span.last }
+}
+
+// The teacher has the school days and no others, and a host only has days that it offered.
+pub spec fn is_arranged(families: [Family], is_open: [Bool], keepers: [Keeper]) -> Bool {
+  keepers.size == is_open.size and every day, keeper in keepers {
+    match keeper {
+      :teacher => is_open[day]
+      :host(host) => not is_open[day] and host < families.size and has_offered(families[host], day)
+      :nobody => not is_open[day]
+    }
+  }
+}
+
+// No host is left with the hamster and nobody to hand it to, or has to get it from nobody.
+pub spec fn strands_no_host(keepers: [Keeper]) -> Bool {
+  every day in 1..keepers.size {
+    keepers[day - 1] is :teacher
+      or keepers[day] is :teacher
+      or (keepers[day - 1] is :nobody) == (keepers[day] is :nobody)
+  }
+}
+
+spec fn has_an_offer(families: [Family], day: Int) -> Bool {
+  any family in families { has_offered(family, day) }
+}
+
+// A day is only uncovered if there's a day in the same break when no family is free.
+pub spec fn covers_all_it_can(families: [Family], keepers: [Keeper]) -> Bool {
+  every day, keeper in keepers {
+    if keeper is :nobody {
+      any other in 0..keepers.size {
+        not has_an_offer(families, other)
+          and every between in min(day, other)..max(day, other) + 1 { keepers[between] is :nobody }
+      }
+    }
+  }
+}
+
+pub fn Family.is_free(self, day: Int) -> Bool {
+  claim result == has_offered(self, day)
+
+  (@free.is_empty() or @free.any(span => span.has(day))) and not @away.any(span => span.has(day))
+}
+
+// Returns the days of a break on which no family is free.
+pub fn days_without_offer(families: [Family], days: Span) -> List<Int> {
+  claim result.is_empty() == every day in days.first..days.last + 1 { has_an_offer(families, day) }
+
+  var found = List<Int>()
+  for day in days.first..days.last + 1 {
+    if not families.any(family => family.is_free(day)) { found.push(day) }
+  }
+
+  found
+}
+
+// Counts the days of `days` for which the family could keep the hamster, from the first one on.
+fn Family.reach(self, days: Span) -> Int {
+  for day in days.first..=days.last {
+    if not @is_free(day) { return day - days.first }
+  }
+
+  days.size()
+}
+
+// How many closed days a family has offered in the whole plan, and how many it has been given.
+type Share { offered: Int, hosted: Int = 0 }
+
+// Chooses the family that can keep the hamster longest, so that it moves as seldom as it can. Next
+// comes the one that has hosted least, and then the one with the fewest other chances.
+fn next_host(families: [Family], shares: [Share], days: Span) -> Size {
+  require shares.size == families.size
+  claim result < families.size and has_offered(families[result], days.first)
+
+  var free = List<Size>()
+  for at, family in families {
+    if family.is_free(days.first) { free.push(at) }
+  }
+
+  free.min_by(at => (-families[at].reach(days), shares[at].hosted, shares[at].offered))
+    else panic("a break is only covered if a family is free on each of its days")
+}
+
+// Returns a keeper for each day of a break.
+fn cover_break(families: [Family], edit shares: List<Share>, days: Span) -> List<Keeper> {
+  require shares.size == families.size
+  claim shares.size == families.size and result.size == days.last - days.first + 1
+
+  claim if every day in days.first..days.last + 1 { has_an_offer(families, day) } {
+    every at, keeper in result {
+      keeper is :host(host)
+        and host < families.size
+        and has_offered(families[host], days.first + at)
+    }
+  } else {
+    every keeper in result { keeper is :nobody }
+  }
+
+  if not days_without_offer(families, days).is_empty() {
+    return List.filled(days.size(), Keeper.nobody)
+  }
+
+  var keepers = List<Keeper>(), host = next_host(families, shares, days)
+  for day in days.first..days.last + 1 {
+    if not families[host].is_free(day) {
+      host = next_host(families, shares, Span { first: day, last: days.last })
+    }
+
+    keepers.push(:host(host))
+    shares[host].hosted += 1
+  }
+
+  keepers
+}
+
+fn break_starting(is_open: [Bool], first: Size) -> Span {
+  require first < is_open.size and not is_open[first]
+  claim result.first == first and result.last < is_open.size
+  claim every day in first..result.last + 1 { not is_open[day] }
+  claim result.last + 1 == is_open.size or is_open[result.last + 1]
+
+  var last = first
+  while last + 1 < is_open.size and not is_open[last + 1] { last += 1 }
+  Span { first, last }
+}
+
+fn Family.closed_days_offered(self, is_open: [Bool]) -> Int {
+  var count = 0
+  for day, is_school_day in is_open {
+    if not is_school_day and @is_free(day) { count += 1 }
+  }
+
+  count
+}
+
+pub fn arrange(families: [Family], is_open: [Bool]) -> List<Keeper> {
+  claim is_arranged(families, is_open, result)
+  claim strands_no_host(result)
+  claim covers_all_it_can(families, result)
+
+  var keepers = List<Keeper>()
+  var shares = families.map(family => Share { offered: family.closed_days_offered(is_open) })
+  while keepers.size < is_open.size {
+    invariant keepers.size <= is_open.size and shares.size == families.size
+    invariant is_arranged(families, is_open[..keepers.size], keepers) and strands_no_host(keepers)
+    invariant covers_all_it_can(families, keepers)
+    invariant if 0 < keepers.size < is_open.size {
+      is_open[keepers.size - 1] or is_open[keepers.size]
+    }
+
+    day = keepers.size
+    if is_open[day] {
+      keepers.push(:teacher)
+    } else {
+      keepers.append(cover_break(families, edit shares, break_starting(is_open, day)))
+    }
+  }
+
+  keepers
+}
