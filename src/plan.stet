@@ -1,0 +1,114 @@
+// Puts the parts of a plan together. The claims on Plan are the rules in NOTES.md, and everything
+// that the program prints or writes is read from a Plan.
+
+import ./classroom { Classroom, Job, Supply }
+import ./hosting { Keeper }
+import ./packs { Portions }
+import ./schedule
+import ./stays { Stay }
+import ./turns { Chore, Turn }
+
+pub type Plan {
+  pub readonly class: Classroom,
+  pub readonly is_due: List<List<Bool>>,  // By job, and then by day.
+  pub readonly turns: List<Turn>,
+  pub readonly keepers: List<Keeper>,  // By day.
+  pub readonly stays: List<Stay>,
+}
+  claim is_scheduled(@class.jobs, @class.calendar.is_open, @is_due)
+  claim turns.respects_excuses(@class.children, @turns)
+  claim turns.is_fair(@class.children, @turns)
+  claim every turn in @turns {
+    is_for_a_child(@class.jobs, @class.calendar.is_open, @is_due, turn.chore.day, turn.chore.job)
+  }
+  claim hosting.is_arranged(@class.families, @class.calendar.is_open, @keepers)
+  claim hosting.strands_no_host(@keepers)
+  claim hosting.covers_all_it_can(@class.families, @keepers)
+  claim every stay in @stays { stays.is_whole(stay, @keepers) }
+  claim every day, is_open in @class.calendar.is_open { is_open or stays.is_in_a_stay(@stays, day) }
+
+spec fn is_scheduled(jobs: [Job], is_open: [Bool], is_due: [List<Bool>]) -> Bool {
+  is_due.size == jobs.size and every at, job in jobs {
+    is_due[at].size == is_open.size
+      and schedule.keeps_gap(job.rhythm, is_due[at])
+      and (not job.rhythm.is_big or schedule.spares_hosts(job.rhythm.gap, is_open, is_due[at]))
+  }
+}
+
+// A child is only given a job that's due, on a school day, and isn't kept for adults.
+spec fn is_for_a_child(
+  jobs: [Job],
+  is_open: [Bool],
+  is_due: [List<Bool>],
+  day: Int,
+  job: Int,
+) -> Bool {
+  0 <= job < jobs.size
+    and job < is_due.size
+    and 0 <= day < is_open.size
+    and day < is_due[job].size
+    and is_open[day]
+    and is_due[job][day]
+    and not jobs[job].is_for_adults
+}
+
+fn chores_for_children(jobs: [Job], is_open: [Bool], is_due: [List<Bool>]) -> List<Chore> {
+  claim every chore in result { is_for_a_child(jobs, is_open, is_due, chore.day, chore.job) }
+
+  var chores = List<Chore>()
+  for day, is_school_day in is_open {
+    for job, days in is_due {
+      if is_school_day and days[day] and not jobs[job].is_for_adults {
+        chores.push(Chore { day, job })
+      }
+    }
+  }
+
+  chores
+}
+
+pub fn Plan.new(take class: Classroom) -> Plan {
+  claim identical(result.class, old class)
+
+  is_open = class.calendar.is_open
+  var is_due = List<List<Bool>>()
+  for at, job in class.jobs {
+    invariant is_scheduled(class.jobs[..at], is_open, is_due)
+
+    is_due.push(schedule.place(job.rhythm, is_open))
+  }
+
+  shared_out = turns.share(class.children, chores_for_children(class.jobs, is_open, is_due))
+  keepers = hosting.arrange(class.families, is_open)
+  grouped = stays.group(keepers)
+  Plan { class, is_due, turns: shared_out, keepers, stays: grouped }
+}
+
+// One line of a packing list.
+pub data Item { job: Size, supply: Supply, portions: Portions }
+
+spec fn is_enough(plan: Plan, stay: Stay, job: Int, portions: Portions) -> Bool {
+  portions.for_stay == plan.is_due[job][stay.days.first..stay.days.last + 1].count(due => due)
+    and portions.spare * plan.class.jobs[job].rhythm.gap >= plan.class.reserve
+}
+
+pub fn Plan.pack(self, stay: Stay) -> List<Item> {
+  require 0 <= stay.days.first and stay.days.last < @class.calendar.is_open.size
+
+  // Nothing that any job uses is left out, or runs short.
+  claim every at, job in @class.jobs {
+    every supply in job.supplies {
+      any item in result {
+        item.job == at and item.supply == supply and is_enough(self, stay, at, item.portions)
+      }
+    }
+  }
+
+  var items = List<Item>()
+  for at, job in @class.jobs {
+    portions = packs.count_portions(job.rhythm.gap, @is_due[at], stay.days, @class.reserve)
+    for supply in job.supplies { items.push(Item { job: at, supply, portions }) }
+  }
+
+  items
+}

@@ -1,0 +1,81 @@
+import time { Date }
+import ./calendar { Calendar, Span, monday_to_friday }
+import ./hosting { Family }
+import ./schedule { Rhythm }
+import ./turns { Child }
+
+type Day = Int where 1 <= it <= 27
+type Length = Int where 0 <= it <= 9
+type JobNumber = Int where 0 <= it <= 3
+type Days { first: Day, more: Length }
+type JobSketch { slack: Length, waited: Length, is_big: Bool, is_for_adults: Bool }
+
+// A class for the four weeks and a day from Monday 11 January 2027.
+type Sketch {
+  closed: List<Days>,
+  reserve: Length,
+  jobs: List<JobSketch>,
+  excuses: List<List<JobNumber>>,
+  away: List<List<Days>>,
+}
+
+fn Days.span(self) -> Span { Span { first: @first, last: min(@first + @more, 27) } }
+
+fn Sketch.class(self) -> Classroom {
+  first = Date { year: 2027, month: 1, day: 11 }
+  last = Date { year: 2027, month: 2, day: 8 }
+  Classroom {
+    pet: "Biscuit",
+    teacher: "Ms Rivera",
+    calendar: Calendar(first, last, monday_to_friday, @closed.map(days => days.span())),
+    reserve: @reserve,
+    jobs: @jobs.map(job => Job {
+      name: "Feed",
+      rhythm: Rhythm {
+        gap: job.waited + job.slack + 1,
+        last_done: -1 - job.waited,
+        is_big: job.is_big,
+      },
+      is_for_adults: job.is_for_adults,
+      supplies: [Supply { name: "seeds", amount: 10 }],
+    }),
+    children: @excuses.map(jobs => Child { name: "Ada", excused_from: jobs.map(job => Size(job)) }),
+    families: @away.map(trips => Family { name: "Kim", away: trips.map(days => days.span()) }),
+  }
+}
+
+test "every job in class that isn't for adults has exactly one turn" (sketch: Sketch) {
+  plan = Plan(sketch.class())
+  for job, days in plan.is_due {
+    for day, is_due in days {
+      needs_child =
+        is_due and plan.class.calendar.is_open[day] and not sketch.jobs[job].is_for_adults
+      expect plan.turns.count(turn => turn.chore == Chore { day, job })
+        == if needs_child { 1 } else { 0 }
+    }
+  }
+}
+
+test "a host who keeps the hamster through the reserve never runs out" (sketch: Sketch) {
+  plan = Plan(sketch.class())
+  for stay in plan.stays {
+    pack = plan.pack(stay)
+    expect pack.size == sketch.jobs.size
+    for item in pack {
+      rhythm = plan.class.jobs[item.job].rhythm
+      var left = item.portions.total(), latest = rhythm.last_done
+      for day in 0..=stay.days.last + sketch.reserve {
+        is_done = if day <= stay.days.last {
+          plan.is_due[item.job][day]
+        } else {
+          day - latest == rhythm.gap
+        }
+
+        if is_done { latest = day }
+        if is_done and day >= stay.days.first { left -= 1 }
+      }
+
+      expect 0 <= left <= 1
+    }
+  }
+}
