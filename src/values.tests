@@ -1,0 +1,50 @@
+import ./outline { Mistake }
+
+fn line(value: Str) -> Line { Line { number: 1, key: "key", value } }
+
+const start = Date { year: 2027, month: 1, day: 11 }
+
+test "dates and ranges count from the first day" {
+  expect spans(line("2027-01-10, 2027-01-18 to 2027-02-01"), start)
+    == [Span { first: -1, last: -1 }, Span { first: 7, last: 21 }]
+  expect spans(line("2027-01-19 to 2027-01-18"), start) fails Mistake {
+    message: "\"2027-01-19 to 2027-01-18\" ends before it starts",
+    ..,
+  }
+
+  expect spans(
+    line(each("2027-02-29", "11/01/2027", "2027-01-18,", "2027-01-18 to")),
+    start,
+  ) fails Mistake { line: 1, .. }
+}
+
+test "a length of time is in days or weeks" {
+  expect days(line("1 day")) == 1 and days(line("0 days")) == 0 and days(line("2 Weeks")) == 14
+  expect days(
+    line(each("3", "-1 days", "1.5 days", "12 hours", "9223372036854775807 weeks"))
+  ) fails Mistake { line: 1, .. }
+  expect days(line("3652425 days")) fails Mistake { message: "that's more than 3,652,424 days", .. }
+}
+
+test "yes and no are the only answers" {
+  expect yes_or_no(line("Yes")) and not yes_or_no(line("no"))
+  expect yes_or_no(line("maybe")) fails Mistake { line: 1, .. }
+}
+
+test "a weekday can be cut to three letters" {
+  expect weekdays(line("Sun, monday,THURS")) == [:sunday, :monday, :thursday]
+  expect weekdays(line(each("S", "Mon to Fri", "Mon,"))) fails Mistake { line: 1, .. }
+}
+
+test "a portion has an amount, and may have a unit" {
+  expect supply(line("hamster mix, 7.5 g"))
+    == Supply { name: "hamster mix", amount: 7.5, unit: "g" }
+  expect supply(line("sand,200ml")) == Supply { name: "sand", amount: 200, unit: "ml" }
+  expect supply(line("chew stick, 1")) == Supply { name: "chew stick", amount: 1 }
+}
+
+test "a portion that could be misread is refused" {
+  portion = each("7,5 g", "1,000 g", "1/2 cup", "1 1/2 cups", "1½ cups", "0 g", "0.001 g", "some")
+  expect supply(line("mix, {portion}")) fails Mistake { line: 1, .. }
+  expect supply(line(each("mix", ", 10 g", "mix, 1000001 g"))) fails Mistake { line: 1, .. }
+}
