@@ -1,0 +1,86 @@
+import ./classroom { Supply }
+
+const smallest = """
+  pet: Biscuit
+  teacher: Ms Rivera
+  first day: 2027-01-11
+  last day: 2027-01-18
+  reserve: 1 day
+  job: Feed
+    gap: 3 days
+
+  """
+
+fn parse(text: Str) -> Classroom { read(outline.read(text)) }
+
+fn complaint(text: Str) -> Text {
+  _ = parse(text) catch mistake { return "{mistake.line else 0}: {mistake.message}" }
+  "none"
+}
+
+test "the example is read as it's written" {
+  class = parse(example)
+  expect class.pet == "Biscuit" and class.teacher == "Ms Rivera" and class.reserve == 2
+  expect class.contacts.size == 2 and class.equipment.size == 3
+  expect class.calendar.size() == 50 and class.calendar.is_open.count(is_open => is_open) == 30
+  expect class.jobs[4].rhythm == Rhythm { gap: 7, last_done: -4, is_big: true }
+  expect class.jobs[4].supplies[1] == Supply { name: "bath sand", amount: 150, unit: "g" }
+  expect class.jobs.map(job => job.is_for_adults) == [false, false, false, false, false, true]
+  expect class.children[1] == Child { name: "Ben", excused_from: [4, 3] }
+  expect class.children[5] == Child { name: "Finn", excused_from: [0, 1, 2, 3, 4, 5] }
+  expect class.families[0]
+    == Family { name: "Priya Patel", contact: "555-0111", away: [Span { first: 38, last: 48 }] }
+  expect class.families[1].free == [Span { first: 12, last: 13 }, Span { first: 37, last: 41 }]
+}
+
+test "a job with no last date is due on the first day" {
+  expect parse(smallest).jobs[0].rhythm == Rhythm { gap: 3, last_done: -3, is_big: false }
+}
+
+test "a job can't be late already, or last done during the plan" {
+  expect complaint(smallest + "  last done: 2027-01-08") == "none"
+  expect complaint(smallest + "  last done: 2027-01-07").starts_with("8: this job would be late")
+  expect complaint(smallest + "  last done: 2027-01-11")
+    == "8: \"last done:\" has to be before the first day"
+}
+
+test "an excuse ignores capitals, and can come before its job" {
+  expect parse("child: Ada\n  excused from: FEED\n" + smallest).children[0].excused_from == [0]
+}
+
+test "an excuse that would be lost is refused" {
+  expect complaint(smallest + "child: Ada\n  excused from: Fede")
+    .starts_with("9: there's no job called \"Fede\"")
+  expect complaint(smallest + "child: Ada\n  excused: Feed")
+    .starts_with("9: \"excused:\" can't be indented under \"child:\"")
+  expect complaint(smallest + "child: Ada\nexcused from: Feed")
+    .starts_with("9: \"excused from:\" can't be at the margin")
+  expect complaint(smallest + "child: Ada\nchild: ADA")
+    == "9: there's already a child called \"ADA\""
+}
+
+test "a closed day that's indented by mistake is refused" {
+  expect complaint(smallest + "closed: 2027-01-12\n  closed: 2027-01-13")
+    == "9: \"closed:\" can't be indented under \"closed:\""
+}
+
+test "the plan's ends are checked" {
+  expect complaint(smallest + "closed: 2027-01-11") == "3: the first day has to be a school day"
+  expect complaint(smallest + "closed: 2027-01-18")
+    .starts_with("4: the last day has to be a school day")
+  expect complaint(smallest.replace("01-18", "01-08")) == "4: the last day is before the first day"
+  expect complaint(smallest + "school days: Tue") == "3: the first day has to be a school day"
+}
+
+test "a job, its gap and the reserve have to be given" {
+  expect complaint(smallest.cut_text("job:").0) == "0: there's no \"job:\" line"
+  expect complaint(smallest.replace("3 days", "0 days")) == "7: a gap has to be at least 1 day"
+  expect complaint(smallest.replace("reserve: 1 day", "")) == "0: there's no \"reserve:\" line"
+}
+
+test "any value on any line is read or refused, without a panic" (at: u8, value: Text) {
+  var lines = example.lines().filter(line => line.has(':')).map(line => "{line}")
+  changed = at % lines.size
+  lines[changed] = "{lines[changed].cut(':').0}: {value}"
+  expect not complaint(lines.join("\n")).starts_with("0: ") or lines[changed].starts_with("#")
+}
