@@ -153,3 +153,21 @@ pub fn read(file: Outline) -> Classroom {
     jobs,
   }
 }
+
+// Returns a warning for each line with dates that miss the plan altogether. They may be for another
+// term, but a holiday with the wrong year would leave the hamster in an empty school.
+pub fn stray_dates(file: Outline, days: Calendar) -> List<Mistake> {
+  var lines = file.top.all("closed")
+  for host in file.top.all("host") {
+    lines.append(file.under(host).lines.filter(line => line.key == "free" or line.key == "away"))
+  }
+
+  var warnings = List<Mistake>()
+  for line in lines {
+    if values.spans(line, days.first).any(span => span.last < 0 or span.first >= days.size()) {
+      warnings.push(line.mistake("warning: a date here is outside the plan. Check its year"))
+    }
+  }
+
+  warnings
+}

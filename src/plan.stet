@@ -112,3 +112,10 @@ pub fn Plan.pack(self, stay: Stay) -> List<Item> {
 
   items
 }
+
+pub fn Plan.is_covered(self) -> Bool {
+  claim result
+    == every day, is_open in @class.calendar.is_open { is_open or @keepers[day] is :host(_) }
+
+  not @keepers.has(:nobody)
+}

@@ -1,0 +1,79 @@
+// These tests run the real main on a simulated machine.
+import server/scenarios { CommandResult, run_command }
+
+fn with_class(text: Str, scene: fn()) {
+  files: [(Str, [u8])] = [("class.txt", text)]
+  scenarios.run(main, autostart: false, files: files, scene)
+}
+
+// The example, with nobody to take the last two days of half term.
+fn short_of_hosts() -> Text {
+  class_file.example.replace("2027-02-17 to 2027-02-21", "2027-02-17 to 2027-02-19")
+}
+
+test "the example is planned with a host for every closed day" with scenarios {
+  with_class(class_file.example, () => {
+    expect run_command("example") == CommandResult { stdout: class_file.example }
+    expect run_command("plan class.txt") == CommandResult {
+      stdout: """
+        Care plan for Biscuit, Mon 11 Jan 2027 to Mon 1 Mar 2027
+
+        Out of class                        Days  Host
+        Sat 16 Jan 2027 to Mon 18 Jan 2027     3  Mei Chen
+        Sat 23 Jan 2027 to Sun 24 Jan 2027     2  Tom Okafor
+        Sat 30 Jan 2027 to Sun 31 Jan 2027     2  Priya Patel
+        Sat 6 Feb 2027 to Sun 7 Feb 2027       2  Priya Patel
+        Sat 13 Feb 2027 to Wed 17 Feb 2027     5  Priya Patel
+        Thu 18 Feb 2027 to Sun 21 Feb 2027     4  Tom Okafor
+        Sat 27 Feb 2027 to Sun 28 Feb 2027     2  Mei Chen
+
+        Ms Rivera has the school days. Nothing is arranged after Mon 1 Mar 2027.
+
+        """,
+    }
+  })
+}
+
+test "an uncovered break is flagged, with the days that need an offer" with scenarios {
+  with_class(short_of_hosts(), () => {
+    result = run_command("plan class.txt")
+    expect result.exit_code == 1
+    expect result.stdout.contains("Sat 13 Feb 2027 to Sun 21 Feb 2027     9  UNCOVERED\n")
+    expect result.stdout.contains(
+      "UNCOVERED: Sat 13 Feb 2027 to Sun 21 Feb 2027. No host is free Sat 20 Feb 2027 to Sun 21 Feb 2027.\n"
+    )
+  })
+}
+
+test "a class with no children or hosts is told what's missing" with scenarios {
+  with_class(class_file.example.cut_text("child:").0, () => {
+    result = run_command("plan class.txt")
+    expect result.exit_code == 1
+    expect result.stdout.count("No host is free then.") == 6
+    expect result.stdout.contains("No child may do \"Clean the cage\", so it goes to Ms Rivera.")
+    expect not result.stdout.contains("Health check")
+  })
+}
+
+test "a holiday in the wrong year gets a warning" with scenarios {
+  with_class(class_file.example.replace("2027-01-18", "2026-01-18"), () => {
+    result = run_command("plan class.txt")
+    expect result.exit_code == 0
+    expect result.stderr
+      == "class.txt: line 12: warning: a date here is outside the plan. Check its year\n"
+  })
+}
+
+test "input that can't be used is refused with 2" with scenarios {
+  with_class("pet Biscuit", () => {
+    expect run_command("plan class.txt") == CommandResult {
+      exit_code: 2,
+      stderr: "class.txt: line 1: expected a colon, as in \"pet: Biscuit\"\n",
+    }
+
+    expect run_command("plan none")
+      == CommandResult { exit_code: 2, stderr: "none: no such file or folder\n" }
+    expect run_command("plan").exit_code == 2
+    expect run_command("--help").stdout.contains("usage")
+  })
+}
