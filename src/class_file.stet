@@ -74,9 +74,10 @@ fn read_rhythm(details: Section, start: Date) -> Rhythm {
 }
 
 fn read_job(name: Str, details: Section, start: Date) -> Job {
-  details.allow(["gap", "big cleaning", "adults only", "last done", "uses", "how"])
+  details.allow(["gap", "picture", "big cleaning", "adults only", "last done", "uses", "how"])
   Job {
     name,
+    picture: details.optional("picture").map(line => values.picture(line)) else :hamster,
     rhythm: read_rhythm(details, start),
     is_for_adults: read_flag(details, "adults only"),
     supplies: details.all("uses").map(line => values.supply(line)),

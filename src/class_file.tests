@@ -37,6 +37,12 @@ test "a job with no last date is due on the first day" {
   expect parse(smallest).jobs[0].rhythm == Rhythm { gap: 3, last_done: -3, is_big: false }
 }
 
+test "a job has the picture that it names, or else a hamster" {
+  expect parse(smallest).jobs[0].picture == :hamster
+  expect parse(smallest + "  picture: Food").jobs[0].picture == :food
+  expect complaint(smallest + "  picture: cat").starts_with("8: the pictures are: hamster, food, ")
+}
+
 test "a job can't be late already, or last done during the plan" {
   expect complaint(smallest + "  last done: 2027-01-08") == "none"
   expect complaint(smallest + "  last done: 2027-01-07").starts_with("8: this job would be late")

@@ -3,6 +3,7 @@
 import ./calendar { Calendar }
 import ./hosting { Family }
 import ./packs { Reserve }
+import ./pictures { Picture }
 import ./schedule { Rhythm }
 import ./turns { Child }
 
@@ -14,6 +15,7 @@ pub data Supply { name: Text, amount: Amount, unit: Text = "" }
 
 pub data Job {
   name: Text,
+  picture: Picture = :hamster,
   rhythm: Rhythm,
   is_for_adults: Bool = false,
   supplies: List<Supply> = [],

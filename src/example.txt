@@ -19,24 +19,30 @@ also pack: Water bottle and food bowl
 also pack: Travel carrier
 
 # A job's gap is the longest that it may wait. "uses" is what it takes each time that it's done.
+# The pictures are: hamster, food, water, vegetables, scoop, cage, bath, wheel, health, home.
 job: Fill the food bowl
+  picture: food
   gap: 1 day
   uses: hamster mix, 10 g
 
 job: Change the water
+  picture: water
   gap: 1 day
   how: Tap the spout to check that water comes out.
 
 job: Give fresh vegetables
+  picture: vegetables
   gap: 3 days
   uses: cucumber or broccoli, 1 tsp
   how: Take out any that's left from last time.
 
 job: Scoop wet bedding
+  picture: scoop
   gap: 2 days
   uses: paper bedding, 0.5 litres
 
 job: Clean the cage
+  picture: cage
   gap: 7 days
   big cleaning: yes
   last done: 2027-01-07
@@ -45,6 +51,7 @@ job: Clean the cage
   how: Put Biscuit in the carrier first, and keep a handful of the old nest.
 
 job: Health check
+  picture: health
   gap: 1 week
   adults only: yes
   how: Look for bright eyes, a dry tail and even teeth.

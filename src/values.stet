@@ -6,6 +6,7 @@ import ./calendar { Span, Weekday, most_days }
 import ./classroom { Amount, Quantity, Supply }
 import ./outline { Line }
 import ./packs { Reserve }
+import ./pictures { Picture }
 
 fn date_in(line: Line, text: Str) -> Date {
   written = unicode.trim(text)
@@ -51,6 +52,11 @@ pub fn yes_or_no(line: Line) -> Bool {
     "no" => false
     else => fail line.mistake("expected yes or no")
   }
+}
+
+pub fn picture(line: Line) -> Picture {
+  names = Picture.all.map(choice => choice.name).join(", ")
+  Picture.from_name(line.value.lower_ascii()) else fail line.mistake("the pictures are: {names}")
 }
 
 // Reads a list such as "Mon, Tue, Thursday".
