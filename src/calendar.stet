@@ -14,6 +14,8 @@ pub fn Span.has(self, day: Int) -> Bool { @first <= day <= @last }
 
 pub fn Span.size(self) -> Int { @last - @first + 1 }
 
+pub fn Span.days(self) -> List<Int> { List.filled_by(@size(), offset => @first + offset) }
+
 pub type Weekday = monday | tuesday | wednesday | thursday | friday | saturday | sunday
 
 pub const monday_to_friday: List<Weekday> = [:monday, :tuesday, :wednesday, :thursday, :friday]

@@ -1,0 +1,58 @@
+import ./class_file { example }
+import ./reading { planned, words_of }
+
+const small_class = """
+  pet: Biscuit
+  teacher: Ms Rivera
+  first day: 2027-01-14
+  last day: 2027-01-18
+  reserve: 1 day
+  job: Feed
+    gap: 1 day
+  job: Weigh
+    gap: 7 days
+    adults only: yes
+  child: Ada
+  child: Bo
+
+  """
+
+test "a chart names who does each job, and the adult for each day" {
+  expect words_of(render(planned(small_class + "host: Mr Kim"))) == """
+    Who is helping Biscuit?
+    Thu 14 Jan 2027 to Sun 17 Jan 2027
+    Job | Thursday 14 January | Friday 15 January | Saturday 16 January | Sunday 17 January |
+    Feed | Ada O | Bo O | at home | at home |
+    Weigh | Ms Rivera O | | | |
+    Grown-up in charge | Ms Rivera | Ms Rivera | Mr Kim | Mr Kim |
+    Who is helping Biscuit?
+    Mon 18 Jan 2027
+    Job | Monday 18 January |
+    Feed | Ada O |
+    Grown-up in charge | Ms Rivera |
+    """
+}
+
+test "a day with no adult is flagged" {
+  words = words_of(render(planned(small_class)))
+  expect words.contains("Feed | Ada O | Bo O | Who? | Who? |")
+  expect words.contains("Grown-up in charge | Ms Rivera | Ms Rivera | UNCOVERED | UNCOVERED |")
+}
+
+test "a week with no school has no chart" {
+  words = words_of(render(planned(example)))
+  expect words.count("Who is helping") == 7 and not words.contains("15 February")
+}
+
+test "a chart keeps to excuses, and shows no contact details" {
+  words = words_of(render(planned(example)))
+  expect words.contains("Ben") and not words.contains("Finn") and not words.contains("555-")
+  for row in words.lines() {
+    if row.starts_with("Clean") or row.starts_with("Scoop") { expect not row.contains("Ben") }
+  }
+}
+
+test "a name can't add markup" {
+  html = render(planned(small_class.replace("Ada", "<script>")))
+  expect html.text().contains("&lt;script&gt;") and not html.text().contains("<script")
+}

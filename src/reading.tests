@@ -1,0 +1,29 @@
+// Helpers for tests that read a page as a person would.
+
+import markup
+import ./class_file
+import ./outline
+import ./plan { Plan }
+
+pub fn planned(text: Str) -> Plan { Plan(class_file.read(outline.read(text))) }
+
+// Returns the words of a page, with a line for each row or paragraph and a bar after each cell.
+// A circle to tick is an O.
+pub fn words_of(html: Html) -> Text {
+  body = html.text().cut_text("</style>").1 else panic("every page has a style")
+  var words = ""
+  for piece in body.replace("\n", " ").split('<') {
+    (tag, after) = piece.cut('>')
+    words.add(match tag {
+      "/td" | "/th" => " | "
+      "/tr" | "/p" | "/h1" | "/h2" | "/li" => "\n"
+      "small" => " "
+      `span class="tick"` => " O "
+      else => ""
+    })
+
+    words.add(after else "")
+  }
+
+  words.lines().map(line => line.words().list().join(" ")).filter(line => line != "").join("\n")
+}
