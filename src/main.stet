@@ -1,9 +1,12 @@
 // pet-calendar example
-// pet-calendar plan FILE
+// pet-calendar plan FILE [--out DIR]
 
 import cli
+import error
 import io
+import ./charts
 import ./class_file
+import ./folder { Document }
 import ./outline { Mistake }
 import ./plan { Plan }
 import ./summary
@@ -12,10 +15,15 @@ import ./summary
 data Options { command: Command }
 
 type Command =
-  | example               // print a class file to start from
-  | plan(file: cli.File)  // say who has the hamster on the days when school is closed
+  | example                       // print a class file to start from
+  | plan(file: cli.File, Output)  // say who has the hamster on the days when school is closed
+
+data Output {
+  out: cli.File?,  // write the pages to print in this folder, in place of an earlier plan's
+}
 
 Options is cli.Cli { command as "COMMAND" }
+Output is cli.Cli { out as "--out DIR" }
 
 table Outcome | exit_code: u8 {
   done        | 0
@@ -50,6 +58,23 @@ fn read_plan(file: cli.File) -> Plan {
   }
 }
 
+fn documents(made: Plan) -> List<Document> {
+  [Document { name: folder.charts_name, html: charts.render(made) }]
+}
+
+fn write_pages(made: Plan, out: cli.File) {
+  folder.save(out.path(), documents(made)) catch e {
+    reason = match e {
+      folder.NotOurs(found) =>
+        "it holds \"{found.name}\", which isn't part of a plan. Move that, or name a new folder"
+      io.Error(cause) => "{cause.reason}"
+      error.Error(cause) => "{cause}"
+    }
+
+    fail Failure { outcome: :not_written, message: "{out}: can't save the plan: {reason}" }
+  }
+}
+
 fn print(text: Str) {
   io.with_stdout(add => add(text)) catch e {
     fail Failure { outcome: :not_written, message: "the output is incomplete: {e.reason}" }
@@ -62,8 +87,9 @@ fn run(command: Command) -> Outcome {
       print(class_file.example)
       :done
     }
-    :plan(file) => {
+    :plan(file, output) => {
       made = read_plan(file)
+      if output.out is some(out) { write_pages(made, out) }
       print(summary.text(made))
       if made.is_covered() { :done } else { :uncovered }
     }

@@ -1,5 +1,7 @@
 // These tests run the real main on a simulated machine.
-import server/scenarios { CommandResult, run_command }
+import server/scenarios {
+  CommandResult, check_all_or_nothing, check_concurrent, read_file, run_command, write_file,
+}
 
 fn with_class(text: Str, scene: fn()) {
   files: [(Str, [u8])] = [("class.txt", text)]
@@ -76,4 +78,48 @@ test "input that can't be used is refused with 2" with scenarios {
     expect run_command("plan").exit_code == 2
     expect run_command("--help").stdout.contains("usage")
   })
+}
+
+test "--out writes the charts, and a second run replaces them" with scenarios {
+  with_class(class_file.example, () => {
+    expect run_command("plan class.txt --out spring") == run_command("plan class.txt")
+    expect (read_file("spring/charts.html") else "").contains("Amara")
+
+    write_file("class.txt", class_file.example.replace("Amara", "Zoe"))
+    write_file("spring/.DS_Store", "")
+    expect run_command("plan class.txt --out spring").exit_code == 0
+    expect (read_file("spring/charts.html") else "").contains("Zoe")
+  })
+}
+
+test "a folder with the teacher's own files is left alone" with scenarios {
+  path = each("spring/marks.txt", "spring/charts.html", "spring/old/charts.html")
+  with_class(class_file.example, () => {
+    write_file(path, "mine")
+    result = run_command("plan class.txt --out spring")
+    expect result.exit_code == 3 and result.stderr.contains("isn't part of a plan")
+    expect read_file(path) == "mine"
+  })
+}
+
+// Runs the scene with an earlier plan in spring/, and class.txt changed since.
+fn with_earlier_plan(scene: fn()) {
+  short = class_file.example.replace("last day: 2027-03-01", "last day: 2027-01-19")
+  with_class(short, () => {
+    write_file("earlier.txt", short.replace("closed: 2027-01-18", "closed: 2027-01-15"))
+    expect run_command("plan earlier.txt --out spring").exit_code == 0
+    scene()
+  })
+}
+
+test "whatever fails, the folder holds the old plan or the new one" with scenarios {
+  with_earlier_plan(() => check_all_or_nothing("plan class.txt --out spring"))
+}
+
+test "two runs at once don't mix their pages" with scenarios {
+  with_earlier_plan(
+    () => check_concurrent("plan class.txt --out spring", "plan earlier.txt --out spring", busy: [
+      "busy",
+    ])
+  )
 }
