@@ -39,7 +39,7 @@ job: Give fresh vegetables
 job: Scoop wet bedding
   picture: scoop
   gap: 2 days
-  uses: paper bedding, 0.5 litres
+  uses: paper bedding, 500 ml
 
 job: Clean the cage
   picture: cage

@@ -5,11 +5,15 @@ import file_trees
 import io
 import markup
 import system
+import time { Date }
 import ./page
 
 pub data Document { name: Text, html: Html }
 
 pub const charts_name = "charts.html"
+
+// A letter is named for the first day of its stay.
+pub fn letter_name(date: Date) -> Text { "letter-{date}.html" }
 
 // The folder holds something that this program didn't write.
 pub data NotOurs { name: Text }
@@ -17,7 +21,10 @@ pub data NotOurs { name: Text }
 // File browsers leave these in any folder that they show.
 const litter: List<Text> = [".DS_Store", "Thumbs.db"]
 
-fn is_our_name(name: Str) -> Bool { name == charts_name }
+fn is_our_name(name: Str) -> Bool {
+  date = Date.parse(name.trim_prefix("letter-").trim_suffix(".html"))
+  name == charts_name or (date is some(first) and name == letter_name(first))
+}
 
 fn check_is_ours(folder: Path) {
   entries = io.list(folder) catch io.Error { reason: :missing, .. } { return }

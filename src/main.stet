@@ -7,6 +7,7 @@ import io
 import ./charts
 import ./class_file
 import ./folder { Document }
+import ./letters
 import ./outline { Mistake }
 import ./plan { Plan }
 import ./summary
@@ -59,7 +60,13 @@ fn read_plan(file: cli.File) -> Plan {
 }
 
 fn documents(made: Plan) -> List<Document> {
-  [Document { name: folder.charts_name, html: charts.render(made) }]
+  var pages: List<Document> = [Document { name: folder.charts_name, html: charts.render(made) }]
+  for stay in made.stays {
+    name = folder.letter_name(made.class.calendar.date(stay.days.first))
+    pages.push(Document { name, html: letters.render(made, stay) })
+  }
+
+  pages
 }
 
 fn write_pages(made: Plan, out: cli.File) {

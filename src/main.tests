@@ -112,6 +112,15 @@ fn with_earlier_plan(scene: fn()) {
   })
 }
 
+test "a letter for a stay that's no longer planned is removed" with scenarios {
+  with_earlier_plan(() => {
+    expect read_file("spring/letter-2027-01-15.html") is not none
+    expect run_command("plan class.txt --out spring").exit_code == 0
+    expect read_file("spring/letter-2027-01-15.html") is none
+    expect (read_file("spring/letter-2027-01-16.html") else "").contains("Dear Priya Patel,")
+  })
+}
+
 test "whatever fails, the folder holds the old plan or the new one" with scenarios {
   with_earlier_plan(() => check_all_or_nothing("plan class.txt --out spring"))
 }

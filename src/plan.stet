@@ -119,3 +119,10 @@ pub fn Plan.is_covered(self) -> Bool {
 
   not @keepers.has(:nobody)
 }
+
+// Returns the last day on which a job can next be done, if the plan is only followed up to `day`.
+pub fn Plan.next_deadline(self, job: Size, day: Int) -> Int {
+  rhythm = @class.jobs[job].rhythm
+  latest = @is_due[job][..day + 1].find_last_where(due => due) else rhythm.last_done
+  latest + rhythm.gap
+}

@@ -22,7 +22,7 @@ pub fn words_of(html: Html) -> Text {
       else => ""
     })
 
-    words.add(after else "")
+    words.add((after else "").replace("&#39;", "'").replace("&quot;", "\""))
   }
 
   words.lines().map(line => line.words().list().join(" ")).filter(line => line != "").join("\n")

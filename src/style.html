@@ -29,4 +29,11 @@
   .chart .tick { display: block; width: 6mm; height: 6mm; margin: 1mm auto 0; }
   .chart tbody .closed { background: #eef3f8; font-size: 10pt; }
   .chart tfoot { background: #fff6e6; font-size: 10pt; }
+
+  h2 { margin: 4mm 0 1mm; font-size: 13pt; break-after: avoid; }
+  .letter { font-size: 10pt; }
+  .letter p { margin: 1.5mm 0; }
+  .dates { padding: 1mm 4mm; border: 2px solid #eaa24f; border-radius: 3mm; background: #fff6e6; }
+  .checklist td, .checklist thead th { text-align: center; }
+  .checklist tbody th { white-space: nowrap; }
 </style>

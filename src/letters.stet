@@ -1,0 +1,151 @@
+// The letter for a stay. An uncovered stay gets one too, with a space for the name of whoever
+// steps in.
+
+import markup
+import zone
+import ./classroom { Job, Quantity, Supply }
+import ./hosting { Family }
+import ./page
+import ./plan { Item, Plan }
+import ./stays { Stay }
+
+fn name_and_contact(family: Family) -> Text {
+  if family.contact is some(contact) { "{family.name} ({contact})" } else { family.name }
+}
+
+fn collection(plan: Plan, stay: Stay) -> Html {
+  calendar = plan.class.calendar
+  eve = stay.days.first - 1
+  match plan.keepers[eve] {
+    :teacher => "<b>Collect on {calendar.long_date(eve)}</b>, from school at the end of the day."
+    :host(host) => "<b>Collect on {calendar.long_date(stay.days.first)}</b>, in the morning, from {name_and_contact(plan.class.families[host])}."
+    :nobody => panic("a break is never covered in part")
+  }
+}
+
+fn handing_back(plan: Plan, stay: Stay) -> Html {
+  day = stay.days.last + 1
+  date = plan.class.calendar.long_date(day)
+  match plan.keepers[day] {
+    :teacher =>
+      "<b>Return on {date}</b>, to school in the morning, with any portions that are left."
+    :host(host) => "<b>Hand over on {date}</b>, in the morning, to {name_and_contact(plan.class.families[host])}. Pass on the equipment, and the packs for the rest of the break."
+    :nobody => panic("a break is never covered in part")
+  }
+}
+
+fn checklist(plan: Plan, stay: Stay) -> Html {
+  headings: List<Html> =
+    plan.class.jobs.map(job => "<th>{job.picture.svg()}<small>{job.name}</small></th>")
+  var rows = List<Html>()
+  for day in stay.days.days() {
+    cells: List<Html> =
+      plan.is_due.map(is_due => if is_due[day] { "<td>{page.tick}</td>" } else { "<td></td>" })
+    rows.push("<tr><th>{plan.class.calendar.short_date(day)}</th>{cells}</tr>\n")
+  }
+
+  "<table class='checklist'><thead><tr><th>Day</th>{headings}</tr></thead>\n{rows}</table>"
+}
+
+fn measure(supply: Supply, portions: Int) -> Text {
+  amount = (Quantity(supply.amount) * portions).text().without_trailing_zeros()
+  if supply.unit.is_empty() { amount } else { "{amount} {supply.unit}" }
+}
+
+fn packing_row(plan: Plan, item: Item) -> Html {
+  total = item.portions.total()
+  """
+    <tr><td>{page.tick} {item.supply.name}<small>{plan.class.jobs[item.job].name}</small></td>
+    <td><b>{total} × {measure(item.supply, 1)}</b></td><td>{item.portions.for_stay}</td>
+    <td>{item.portions.spare}</td><td>{measure(item.supply, total)}</td></tr>
+
+    """
+}
+
+fn packing_list(plan: Plan, stay: Stay) -> Html {
+  items = plan.pack(stay).filter(item => item.portions.total() > 0)
+  if items.is_empty() and plan.class.equipment.is_empty() { return "<p>Nothing is needed.</p>" }
+
+  equipment: List<Html> =
+    plan.class.equipment.map(thing => "<tr><td colspan='5'>{page.tick} {thing}</td></tr>\n")
+  """
+    <table>
+    <thead><tr><th>Item</th><th>Portions</th><th>For the stay</th><th>Spare</th><th>In all</th></tr></thead>
+    {items.map(item => packing_row(plan, item))}{equipment}</table>
+    """
+}
+
+fn portion_of(supply: Supply) -> Text {
+  "{measure(supply, 1)} {if supply.unit.is_empty() { "×" } else { "of" }} {supply.name}"
+}
+
+fn directions(job: Job) -> Text {
+  var sentences = List<Text>()
+  if job.is_for_adults { sentences.push("Adults only.") }
+  for supply in job.supplies { sentences.push("Use {portion_of(supply)}.") }
+  (sentences + job.instructions).join(" ")
+}
+
+// What a host needs to keep a job's gap if the hamster can't be handed on in time.
+fn carrying_on(plan: Plan, stay: Stay, job: Size) -> Text {
+  gap = plan.class.jobs[job].rhythm.gap
+  how_often = if gap == 1 { "every day" } else { "every {gap} days" }
+  date = plan.class.calendar.first.plus_days(plan.next_deadline(job, stay.days.last))
+    else return "after the year 9999"
+  "{zone.format("%a %-d %b %Y", date.start_of_day())}, then {how_often}"
+}
+
+fn job_guide(plan: Plan, stay: Stay) -> Html {
+  var rows = List<Html>()
+  for at, job in plan.class.jobs {
+    rows.push(
+      "<tr><th>{job.name}</th><td>{directions(job)}</td><td>{carrying_on(plan, stay, at)}</td></tr>\n"
+    )
+  }
+
+  "<table><thead><tr><th>Job</th><th>How</th><th>If the stay runs over</th></tr></thead>\n{rows}</table>"
+}
+
+fn greeting(plan: Plan, stay: Stay) -> Html {
+  host = stay.host else return """
+    <p class="uncovered">UNCOVERED: no adult has been found for these days. This letter is for whoever steps in.</p>
+    <p>Dear ______________________,</p>
+    """
+
+  "<p>Dear {plan.class.families[host].name},</p>"
+}
+
+pub fn render(plan: Plan, stay: Stay) -> Html {
+  class = plan.class
+  title = "{class.pet} is coming to stay"
+  dates = class.calendar.describe(stay.days)
+  spares = if class.reserve == 0 {
+    "There are no spare portions."
+  } else {
+    "The spare portions last {class.reserve.with_noun("more day", "more days")}, in case the stay runs over."
+  }
+
+  contacts: List<Html> = class.contacts.map(contact => "<p>If you need help: {contact}</p>")
+
+  page.whole(
+    "{title}, {dates}",
+    """
+      <section class="letter">
+      {page.header(title, dates)}
+      {greeting(plan, stay)}
+      <p>Thank you for looking after {class.pet} for {stay.days.size().with_noun("day", "days")}.</p>
+      <div class="dates"><p>{collection(plan, stay)}</p><p>{handing_back(plan, stay)}</p></div>
+      <h2>Jobs to do</h2>
+      <p>Each circle is a job for that day. Tick it when it's done.</p>
+      {checklist(plan, stay)}
+      <h2>What to pack</h2>
+      <p>{spares}</p>
+      {packing_list(plan, stay)}
+      <h2>About the jobs</h2>
+      {job_guide(plan, stay)}
+      {contacts}
+      <p>With thanks from {class.teacher} and the class</p>
+      </section>
+      """,
+  )
+}
