@@ -10,6 +10,7 @@ import ./page
 
 pub data Document { name: Text, html: Html }
 
+pub const overview_name = "index.html"
 pub const charts_name = "charts.html"
 
 // A letter is named for the first day of its stay.
@@ -23,7 +24,9 @@ const litter: List<Text> = [".DS_Store", "Thumbs.db"]
 
 fn is_our_name(name: Str) -> Bool {
   date = Date.parse(name.trim_prefix("letter-").trim_suffix(".html"))
-  name == charts_name or (date is some(first) and name == letter_name(first))
+  name == overview_name
+    or name == charts_name
+    or (date is some(first) and name == letter_name(first))
 }
 
 fn check_is_ours(folder: Path) {

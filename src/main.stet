@@ -9,6 +9,7 @@ import ./class_file
 import ./folder { Document }
 import ./letters
 import ./outline { Mistake }
+import ./overview
 import ./plan { Plan }
 import ./summary
 
@@ -60,7 +61,11 @@ fn read_plan(file: cli.File) -> Plan {
 }
 
 fn documents(made: Plan) -> List<Document> {
-  var pages: List<Document> = [Document { name: folder.charts_name, html: charts.render(made) }]
+  var pages: List<Document> = [
+    Document { name: folder.overview_name, html: overview.render(made) },
+    Document { name: folder.charts_name, html: charts.render(made) },
+  ]
+
   for stay in made.stays {
     name = folder.letter_name(made.class.calendar.date(stay.days.first))
     pages.push(Document { name, html: letters.render(made, stay) })

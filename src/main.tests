@@ -80,10 +80,11 @@ test "input that can't be used is refused with 2" with scenarios {
   })
 }
 
-test "--out writes the charts, and a second run replaces them" with scenarios {
+test "--out writes the pages, and a second run replaces them" with scenarios {
   with_class(class_file.example, () => {
     expect run_command("plan class.txt --out spring") == run_command("plan class.txt")
     expect (read_file("spring/charts.html") else "").contains("Amara")
+    expect (read_file("spring/index.html") else "").contains("For Ms Rivera")
 
     write_file("class.txt", class_file.example.replace("Amara", "Zoe"))
     write_file("spring/.DS_Store", "")
