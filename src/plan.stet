@@ -52,15 +52,29 @@ spec fn is_for_a_child(
     and not jobs[job].is_for_adults
 }
 
-fn chores_for_children(jobs: [Job], is_open: [Bool], is_due: [List<Bool>]) -> List<Chore> {
-  claim every chore in result { is_for_a_child(jobs, is_open, is_due, chore.day, chore.job) }
+// Returns the jobs that aren't for adults. Those that the fewest children may do come first, so
+// that each day they're given out while there's most choice of child.
+fn childrens_jobs(class: Classroom) -> List<Size> {
+  claim every job in result { job < class.jobs.size and not class.jobs[job].is_for_adults }
 
+  var jobs = List<Size>()
+  for at, job in class.jobs {
+    if not job.is_for_adults { jobs.push(at) }
+  }
+
+  jobs.sorted_by(job => -class.children.count(child => child.excused_from.has(job)))
+}
+
+fn chores_for_children(class: Classroom, is_due: [List<Bool>]) -> List<Chore> {
+  claim every chore in result {
+    is_for_a_child(class.jobs, class.calendar.is_open, is_due, chore.day, chore.job)
+  }
+
+  jobs = childrens_jobs(class)
   var chores = List<Chore>()
-  for day, is_school_day in is_open {
-    for job, days in is_due {
-      if is_school_day and days[day] and not jobs[job].is_for_adults {
-        chores.push(Chore { day, job })
-      }
+  for day, is_open in class.calendar.is_open {
+    for job in jobs {
+      if is_open and is_due[job][day] { chores.push(Chore { day, job }) }
     }
   }
 
@@ -78,7 +92,7 @@ pub fn Plan.new(take class: Classroom) -> Plan {
     is_due.push(schedule.place(job.rhythm, is_open))
   }
 
-  shared_out = turns.share(class.children, chores_for_children(class.jobs, is_open, is_due))
+  shared_out = turns.share(class.children, chores_for_children(class, is_due))
   keepers = hosting.arrange(class.families, is_open)
   grouped = stays.group(keepers)
   Plan { class, is_due, turns: shared_out, keepers, stays: grouped }

@@ -79,3 +79,13 @@ test "a host who keeps the hamster through the reserve never runs out" (sketch: 
     }
   }
 }
+
+test "a child isn't given a second job because the excused child's was taken first" {
+  daily = JobSketch { slack: 0, waited: 0, is_big: false, is_for_adults: false }
+  sketch = Sketch { closed: [], reserve: 0, jobs: [daily, daily], excuses: [[], [1]], away: [] }
+
+  // The second child may only do job 0, so job 1 has to be the first child's only job each day.
+  for turn in Plan(sketch.class()).turns {
+    expect turn.child == if turn.chore.job == 0 { 1 } else { 0 }
+  }
+}
