@@ -1,0 +1,43 @@
+#!/bin/sh
+# Runs the built program, $PROGRAM, as README.md says to. It starts in an empty folder.
+set -eu
+
+expect_exit() {
+  expected=$1
+  shift
+  code=0
+  "$@" > out 2> err || code=$?
+  [ "$code" = "$expected" ] || { echo "$*: exited with $code, not $expected: $(cat err)"; exit 1; }
+}
+
+"$PROGRAM" example > class.txt
+expect_exit 0 "$PROGRAM" plan class.txt --out spring
+[ "$(ls spring | wc -l)" -eq 9 ]
+
+# Each link on the overview leads to a page.
+links=$(sed -n 's/.*href="\([^"]*\)".*/\1/p' spring/index.html)
+[ "$(echo "$links" | wc -l)" -eq 8 ]
+for link in $links; do [ -s "spring/$link" ]; done
+
+# The same file always gives the same pages.
+expect_exit 0 "$PROGRAM" plan class.txt --out again
+diff -r spring again
+
+# A mistake in the file leaves the earlier pages as they were.
+echo 'closed: next Tuesday' | cat class.txt - > mistake.txt
+expect_exit 2 "$PROGRAM" plan mistake.txt --out spring
+diff -r spring again
+
+# An uncovered plan is still written.
+sed '/^host: Tom/,$d' class.txt > short.txt
+expect_exit 1 "$PROGRAM" plan short.txt --out spring
+grep -q UNCOVERED spring/letter-2027-02-13.html
+[ ! -e spring/letter-2027-02-18.html ]
+
+# The teacher's own files are never replaced, even a copy of a letter.
+expect_exit 3 "$PROGRAM" plan class.txt --out .
+cp spring/letter-2027-01-16.html spring/letter-sent.html
+expect_exit 3 "$PROGRAM" plan class.txt --out spring
+[ -s spring/letter-sent.html ]
+
+[ ! -c /dev/full ] || expect_exit 3 sh -c '"$PROGRAM" plan class.txt > /dev/full'
