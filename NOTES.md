@@ -9,6 +9,8 @@
   back that many days late.
 - **Which days does a host look after?** Only the closed ones. The class does the jobs on the day
   that the hamster leaves, and on the day that it comes back.
+- **Should a change in mid-term keep the letters that were already sent?** It doesn't: each run
+  plans afresh, and may move hosts and turns. To keep a host, narrow their `free` and `away` dates.
 
 ## Rules that must always hold
 
@@ -19,3 +21,29 @@
 5. Each pack holds enough portions for the whole stay, plus the reserve.
 6. A big cleaning is only left to a host when no school day could take it.
 7. Children who can do the same jobs get the same number of turns, give or take one.
+
+## Other rules
+
+- A job waits its whole gap, unless it's a big cleaning that would fall on a closed day. That moves
+  to the last school day before, and the cleaning before it may move earlier to even out the waits.
+- A job that would be late on the first day is refused, and so is a plan that starts or ends on a
+  closed day.
+- A turn goes to the child with the fewest. Ties go to one with no other job that day, then one who
+  has done that job least, then one who has waited longest, and then by the order of the list.
+- A job that no child may do goes to the teacher, with a warning.
+- A break goes to the host who can keep the hamster longest. Ties go to the one who has hosted the
+  fewest days, then the one who offered the fewest, and then by the order of the list.
+- If no host can take a whole break, several share it. They hand over in the morning, and the new
+  host does that day's jobs. Each has a pack of their own, with its own reserve.
+- A host only has to be free on the closed days, and not on the school days at either end.
+- Each job's spares are the reserve divided by its gap, rounded up, even if it isn't due in the stay.
+- An uncovered break still gets a letter and a pack, with a blank for the name.
+- A chart runs from Monday to Sunday. A week with no school has none, and a job that isn't due in a
+  week has no row. Charts show no excuses or contact details.
+- An unknown key, an excuse for an unknown job, and two jobs, children or hosts with one name are
+  refused. Capitals don't count. Dates that miss the plan altogether only get a warning.
+- A comment starts with a # at the start of a line, or with a space on each side.
+- A portion is 0.01 to 1,000,000, with at most two decimal places. Fractions such as 1/2, and commas
+  in numbers, are refused. A gap or a reserve is at most 3,652,424 days, the span of all dates.
+- `--out` makes its folder, but not the folders above it, and doesn't follow a link. It discards
+  .DS_Store and Thumbs.db along with the old pages.
