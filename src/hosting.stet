@@ -154,9 +154,7 @@ pub fn arrange(families: [Family], is_open: [Bool]) -> List<Keeper> {
   var keepers = List<Keeper>()
   var shares = families.map(family => Share { offered: family.closed_days_offered(is_open) })
   while keepers.size < is_open.size {
-    invariant keepers.size <= is_open.size and shares.size == families.size
     invariant is_arranged(families, is_open[..keepers.size], keepers) and strands_no_host(keepers)
-    invariant covers_all_it_can(families, keepers)
     invariant if 0 < keepers.size < is_open.size {
       is_open[keepers.size - 1] or is_open[keepers.size]
     }

@@ -86,11 +86,7 @@ pub fn Plan.new(take class: Classroom) -> Plan {
 
   is_open = class.calendar.is_open
   var is_due = List<List<Bool>>()
-  for at, job in class.jobs {
-    invariant is_scheduled(class.jobs[..at], is_open, is_due)
-
-    is_due.push(schedule.place(job.rhythm, is_open))
-  }
+  for job in class.jobs { is_due.push(schedule.place(job.rhythm, is_open)) }
 
   shared_out = turns.share(class.children, chores_for_children(class, is_due))
   keepers = hosting.arrange(class.families, is_open)

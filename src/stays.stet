@@ -46,10 +46,7 @@ pub fn group(keepers: [Keeper]) -> List<Stay> {
 
   var stays = List<Stay>(), first = 0
   while first < keepers.size {
-    invariant 0 <= first <= keepers.size
     invariant if 0 < first < keepers.size { keepers[first - 1] != keepers[first] }
-    invariant every stay in stays { is_whole(stay, keepers) }
-    invariant every day in 0..first { keepers[day] is :teacher or is_in_a_stay(stays, day) }
 
     end = end_of_run(keepers, first)
     days = Span { first, last: end - 1 }

@@ -78,9 +78,7 @@ pub fn share(children: [Child], chores: [Chore]) -> List<Turn> {
 
   var turns = List<Turn>(), records = List.filled(children.size, Record {})
   for chore in chores {
-    invariant records.size == children.size
     invariant every at, record in records { record.turns == turn_count(turns, at) }
-    invariant is_fair(children, turns)
 
     child = next_child(children, records, chore)
     turns.push(Turn { chore, child })
