@@ -123,6 +123,7 @@ test "a letter for a stay that's no longer planned is removed" with scenarios {
 }
 
 test "whatever fails, the folder holds the old plan or the new one" with scenarios {
+  set_time_limit(120s)
   with_earlier_plan(() => check_all_or_nothing("plan class.txt --out spring"))
 }
 
