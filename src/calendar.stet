@@ -24,8 +24,29 @@ pub const monday_to_friday: List<Weekday> = [:monday, :tuesday, :wednesday, :thu
 // bring it back.
 pub type Calendar { pub readonly first: Date, pub readonly is_open: List<Bool> }
   claim @is_open.size > 0 and @is_open[0] and @is_open[@is_open.size - 1]
+  claim @first.plus_days(@is_open.size - 1) is not none
 
 pub type CalendarError = ends_before_it_starts | starts_closed | ends_closed
+
+// Counts from 1 for Monday, as a Date does.
+spec fn weekday_number(weekday: Weekday) -> Int {
+  match weekday {
+    :monday => 1
+    :tuesday => 2
+    :wednesday => 3
+    :thursday => 4
+    :friday => 5
+    :saturday => 6
+    :sunday => 7
+  }
+}
+
+// The day is in the school week, and the teacher didn't list it as closed.
+spec fn has_school(first: Date, week: [Weekday], closed: [Span], day: Int) -> Bool {
+  (any weekday in week {
+    weekday_number(weekday) == (first.weekday() - 1 + day) % 7 + 1
+  }) and every span in closed { day < span.first or day > span.last }
+}
 
 pub fn is_school_day(date: Date, day: Int, week: [Weekday], closed: [Span]) -> Bool {
   week.has(Weekday.all[date.weekday() - 1]) and not closed.any(span => span.has(day))
@@ -41,6 +62,18 @@ pub fn Calendar.new(first: Date, last: Date, week: [Weekday], closed: [Span]) ->
     }
   }
 
+  // The plan has every day from the first to the last, and is open on just those with school.
+  claim if succeeds {
+    result.first == first
+      and result.is_open.size == time.days_between(first, last) + 1
+      and every day, is_open in result.is_open { is_open == has_school(first, week, closed, day) }
+  }
+
+  claim succeeds
+    == (time.days_between(first, last) >= 0
+      and has_school(first, week, closed, 0)
+      and has_school(first, week, closed, time.days_between(first, last)))
+
   if last < first { fail CalendarError.ends_before_it_starts }
 
   var is_open = List<Bool>()
@@ -55,6 +88,8 @@ pub fn Calendar.size(self) -> Size { @is_open.size }
 
 pub fn Calendar.date(self, day: Int) -> Date {
   require 0 <= day < @is_open.size
+  claim time.days_between(@first, result) == day
+  claim never panics
 
   @first.plus_days(day) else panic("every day of a plan has a date")
 }
