@@ -26,6 +26,7 @@ pub type Plan {
   claim hosting.covers_all_it_can(@class.families, @keepers)
   claim every stay in @stays { stays.is_whole(stay, @keepers) }
   claim every day, is_open in @class.calendar.is_open { is_open or stays.is_in_a_stay(@stays, day) }
+  claim stays.is_in_order(@stays)
 
 spec fn is_scheduled(jobs: [Job], is_open: [Bool], is_due: [List<Bool>]) -> Bool {
   is_due.size == jobs.size and every at, job in jobs {

@@ -28,6 +28,13 @@ pub spec fn is_in_a_stay(stays: [Stay], day: Int) -> Bool {
   any stay in stays { stay.days.first <= day <= stay.days.last }
 }
 
+// Each stay ends before the later ones start, so no day is in two of them.
+pub spec fn is_in_order(stays: [Stay]) -> Bool {
+  every later in 0..stays.size {
+    every earlier in 0..later { stays[earlier].days.last < stays[later].days.first }
+  }
+}
+
 fn end_of_run(keepers: [Keeper], first: Size) -> Size {
   require first < keepers.size
   claim first < result <= keepers.size
@@ -39,10 +46,10 @@ fn end_of_run(keepers: [Keeper], first: Size) -> Size {
   end
 }
 
-// Returns the stays in order.
 pub fn group(keepers: [Keeper]) -> List<Stay> {
   claim every stay in result { is_whole(stay, keepers) }
   claim every day, keeper in keepers { keeper is :teacher or is_in_a_stay(result, day) }
+  claim is_in_order(result)
 
   var stays = List<Stay>(), first = 0
   while first < keepers.size {
