@@ -21,6 +21,16 @@ pub type Plan {
   claim every turn in @turns {
     is_for_a_child(@class.jobs, @class.calendar.is_open, @is_due, turn.chore.day, turn.chore.job)
   }
+  claim every job in 0..@class.jobs.size {
+    every day in 0..@class.calendar.is_open.size {
+      if is_for_a_child(@class.jobs, @class.calendar.is_open, @is_due, day, job) {
+        any turn in @turns { turn.chore.day == day and turn.chore.job == job }
+      }
+    }
+  }
+  claim every later, turn in @turns {
+    every earlier in 0..later { may_precede(@turns[earlier].chore, turn.chore) }
+  }
   claim hosting.is_arranged(@class.families, @class.calendar.is_open, @keepers)
   claim hosting.strands_no_host(@keepers)
   claim hosting.covers_all_it_can(@class.families, @keepers)
@@ -53,10 +63,37 @@ spec fn is_for_a_child(
     and not jobs[job].is_for_adults
 }
 
+// Chores go in order of their days, and none comes twice.
+spec fn may_precede(earlier: Chore, later: Chore) -> Bool {
+  earlier.day < later.day or (earlier.day == later.day and earlier.job != later.job)
+}
+
+spec fn is_in_order(chores: [Chore]) -> Bool {
+  every later, chore in chores {
+    every earlier in 0..later { may_precede(chores[earlier], chore) }
+  }
+}
+
+spec fn lists(chores: [Chore], day: Int, job: Int) -> Bool {
+  any chore in chores { chore.day == day and chore.job == job }
+}
+
+spec fn lists_day(class: Classroom, is_due: [List<Bool>], chores: [Chore], day: Int) -> Bool {
+  every job in 0..class.jobs.size {
+    if is_for_a_child(class.jobs, class.calendar.is_open, is_due, day, job) {
+      lists(chores, day, job)
+    }
+  }
+}
+
 // Returns the jobs that aren't for adults. Those that the fewest children may do come first, so
 // that each day they're given out while there's most choice of child.
 fn childrens_jobs(class: Classroom) -> List<Size> {
   claim every job in result { job < class.jobs.size and not class.jobs[job].is_for_adults }
+  claim every at, job in class.jobs { job.is_for_adults or result.has(at) }
+  claim every later, job in result {
+    every earlier in 0..later { result[earlier] != job }
+  }
 
   var jobs = List<Size>()
   for at, job in class.jobs {
@@ -71,11 +108,28 @@ fn chores_for_children(class: Classroom, is_due: [List<Bool>]) -> List<Chore> {
     is_for_a_child(class.jobs, class.calendar.is_open, is_due, chore.day, chore.job)
   }
 
+  claim every day in 0..class.calendar.is_open.size { lists_day(class, is_due, result, day) }
+  claim is_in_order(result)
+
   jobs = childrens_jobs(class)
   var chores = List<Chore>()
   for day, is_open in class.calendar.is_open {
-    for job in jobs {
-      if is_open and is_due[job][day] { chores.push(Chore { day, job }) }
+    invariant is_in_order(chores) and every chore in chores { chore.day < day }
+    invariant every done in 0..day { lists_day(class, is_due, chores, done) }
+
+    if not is_open { continue }
+    for at, job in jobs {
+      invariant is_in_order(chores)
+      invariant every chore in chores {
+        chore.day < day or (chore.day == day and any done in 0..at { jobs[done] == chore.job })
+      }
+
+      invariant every done in 0..day { lists_day(class, is_due, chores, done) }
+      invariant every done in 0..at {
+        if is_due[jobs[done]][day] { lists(chores, day, jobs[done]) }
+      }
+
+      if is_due[job][day] { chores.push(Chore { day, job }) }
     }
   }
 
