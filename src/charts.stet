@@ -78,11 +78,7 @@ fn chart(plan: Plan, helpers: Map<Chore, Size>, week: Span) -> Html {
 
 // Returns all the charts, to be printed with one on each sheet.
 pub fn render(plan: Plan) -> Html {
-  var helpers = Map<Chore, Size>()
-  for turn in plan.turns {
-    if turn.child is some(child) { helpers[turn.chore] = child }
-  }
-
+  helpers = plan.helpers()
   charts = school_weeks(plan).map(week => chart(plan, helpers, week))
   page.whole("Job charts for {plan.class.pet}", Html.join(charts))
 }

@@ -149,6 +149,24 @@ pub fn Plan.new(take class: Classroom) -> Plan {
   Plan { class, is_due, turns: shared_out, keepers, stays: grouped }
 }
 
+// Returns the child to name on the charts for each chore. The teacher does those that are left out.
+pub fn Plan.helpers(self) -> Map<Chore, Size> {
+  claim every turn in @turns { result.get(turn.chore) == turn.child }
+
+  claim every chore, child in result {
+    is_for_a_child(@class.jobs, @class.calendar.is_open, @is_due, chore.day, chore.job)
+      and child < @class.children.size
+      and not @class.children[child].excused_from.has(chore.job)
+  }
+
+  var helpers = Map<Chore, Size>()
+  for turn in @turns {
+    if turn.child is some(child) { helpers[turn.chore] = child }
+  }
+
+  helpers
+}
+
 // One line of a packing list.
 pub data Item { job: Size, supply: Supply, portions: Portions }
 
