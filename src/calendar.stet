@@ -95,9 +95,9 @@ pub fn Calendar.date(self, day: Int) -> Date {
 }
 
 // Returns a date such as "Mon 11 Jan 2027".
-pub fn Calendar.short_date(self, day: Int) -> Text {
-  zone.format("%a %-d %b %Y", @date(day).start_of_day())
-}
+pub fn short_form(date: Date) -> Text { zone.format("%a %-d %b %Y", date.start_of_day()) }
+
+pub fn Calendar.short_date(self, day: Int) -> Text { short_form(@date(day)) }
 
 // Returns a date such as "Monday 11 January 2027".
 pub fn Calendar.long_date(self, day: Int) -> Text {

@@ -2,7 +2,8 @@
 // steps in.
 
 import markup
-import zone
+import time { Date }
+import ./calendar { short_form }
 import ./classroom { Job, Quantity, Supply }
 import ./hosting { Family }
 import ./page
@@ -86,13 +87,25 @@ fn directions(job: Job) -> Text {
   (sentences + job.instructions).join(" ")
 }
 
+// Returns the date on which a job next falls due if the stay runs over.
+fn next_date(plan: Plan, stay: Stay, job: Size) -> Date? {
+  require job < plan.class.jobs.size and 0 <= stay.days.last < plan.class.calendar.is_open.size
+  claim match result {
+    some(date) =>
+      time.days_between(plan.class.calendar.first, date) == plan.next_deadline(job, stay.days.last)
+    none => time.days_between(plan.class.calendar.first, Date { year: 9999, month: 12, day: 31 })
+      < plan.next_deadline(job, stay.days.last)
+  }
+
+  plan.class.calendar.first.plus_days(plan.next_deadline(job, stay.days.last))
+}
+
 // What a host needs to keep a job's gap if the hamster can't be handed on in time.
 fn carrying_on(plan: Plan, stay: Stay, job: Size) -> Text {
   gap = plan.class.jobs[job].rhythm.gap
   how_often = if gap == 1 { "every day" } else { "every {gap} days" }
-  date = plan.class.calendar.first.plus_days(plan.next_deadline(job, stay.days.last))
-    else return "after the year 9999"
-  "{zone.format("%a %-d %b %Y", date.start_of_day())}, then {how_often}"
+  date = next_date(plan, stay, job) else return "after the year 9999"
+  "{short_form(date)}, then {how_often}"
 }
 
 fn job_guide(plan: Plan, stay: Stay) -> Html {

@@ -72,3 +72,19 @@ test "parts of a unit add up exactly, and counted things have no unit" {
   expect measure(stick, 10) == "10"
   expect portion_of(stick) == "1 × chew stick"
 }
+
+test "a job that next falls due after the last of all dates says so" {
+  class = """
+    pet: Biscuit
+    teacher: Ms Rivera
+    first day: 9999-12-24
+    last day: 9999-12-31
+    reserve: 0 days
+    job: Feed
+      gap: 7 days
+    job: Clean
+      gap: 8 days
+    """
+  expect letter(class, 0).contains("Feed | | Fri 31 Dec 9999, then every 7 days |")
+  expect letter(class, 0).contains("Clean | | after the year 9999 |")
+}

@@ -203,8 +203,26 @@ pub fn Plan.is_covered(self) -> Bool {
   not @keepers.has(:nobody)
 }
 
+// By the end of `day`, the job was most recently done on `done`.
+pub spec fn was_last_done(plan: Plan, job: Int, day: Int, done: Int) -> Bool {
+  0 <= job < plan.class.jobs.size
+    and done <= day < plan.class.calendar.is_open.size
+    and (if done < 0 {
+      done == plan.class.jobs[job].rhythm.last_done
+    } else {
+      plan.is_due[job][done]
+    })
+    and not schedule.is_done_within(plan.is_due[job], done + 1, day + 1)
+}
+
 // Returns the last day on which a job can next be done, if the plan is only followed up to `day`.
 pub fn Plan.next_deadline(self, job: Size, day: Int) -> Int {
+  require job < @class.jobs.size and 0 <= day < @class.calendar.is_open.size
+  claim was_last_done(self, job, day, result - @class.jobs[job].rhythm.gap)
+
+  // A host is never given a date that has already gone by.
+  claim result > day
+
   rhythm = @class.jobs[job].rhythm
   latest = @is_due[job][..day + 1].find_last_where(due => due) else rhythm.last_done
   latest + rhythm.gap
