@@ -48,23 +48,33 @@ fn checklist(plan: Plan, stay: Stay) -> Html {
   "<table class='checklist'><thead><tr><th>Day</th>{headings}</tr></thead>\n{rows}</table>"
 }
 
-fn measure(supply: Supply, portions: Int) -> Text {
-  amount = (Quantity(supply.amount) * portions).text().without_trailing_zeros()
-  if supply.unit.is_empty() { amount } else { "{amount} {supply.unit}" }
+fn measure(amount: Quantity, unit: Str) -> Text {
+  number = amount.text().without_trailing_zeros()
+  if unit.is_empty() { number } else { "{number} {unit}" }
 }
 
+fn one_portion(supply: Supply) -> Text { measure(supply.amount, supply.unit) }
+
 fn packing_row(plan: Plan, item: Item) -> Html {
-  total = item.portions.total()
   """
     <tr><td>{page.tick} {item.supply.name}<small>{plan.class.jobs[item.job].name}</small></td>
-    <td><b>{total} × {measure(item.supply, 1)}</b></td><td>{item.portions.for_stay}</td>
-    <td>{item.portions.spare}</td><td>{measure(item.supply, total)}</td></tr>
+    <td><b>{item.portions.total()} × {one_portion(item.supply)}</b></td><td>{item.portions.for_stay}</td>
+    <td>{item.portions.spare}</td><td>{measure(item.amount(), item.supply.unit)}</td></tr>
 
     """
 }
 
+fn items_to_print(plan: Plan, stay: Stay) -> List<Item> {
+  require 0 <= stay.days.first and stay.days.last < plan.class.calendar.is_open.size
+
+  // A line of the pack is only left off the letter if it has no portions.
+  claim result == plan.pack(stay).filter(item => item.portions.for_stay + item.portions.spare > 0)
+
+  plan.pack(stay).filter(item => item.portions.total() > 0)
+}
+
 fn packing_list(plan: Plan, stay: Stay) -> Html {
-  items = plan.pack(stay).filter(item => item.portions.total() > 0)
+  items = items_to_print(plan, stay)
   if items.is_empty() and plan.class.equipment.is_empty() { return "<p>Nothing is needed.</p>" }
 
   equipment: List<Html> =
@@ -77,7 +87,7 @@ fn packing_list(plan: Plan, stay: Stay) -> Html {
 }
 
 fn portion_of(supply: Supply) -> Text {
-  "{measure(supply, 1)} {if supply.unit.is_empty() { "×" } else { "of" }} {supply.name}"
+  "{one_portion(supply)} {if supply.unit.is_empty() { "×" } else { "of" }} {supply.name}"
 }
 
 fn directions(job: Job) -> Text {

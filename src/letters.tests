@@ -1,4 +1,5 @@
 import ./class_file { example }
+import ./packs { Portions }
 import ./reading { planned, words_of }
 
 fn letter(class: Str, stay: Size) -> Text {
@@ -66,10 +67,15 @@ test "with no reserve, a supply that isn't needed isn't packed" {
   expect not words.contains("O bath sand")
 }
 
+fn packed(supply: Supply, count: Int) -> Item {
+  Item { job: 0, supply, portions: Portions { for_stay: count - 1, spare: 1 } }
+}
+
 test "parts of a unit add up exactly, and counted things have no unit" {
-  expect measure(Supply { name: "drops", amount: 0.1, unit: "ml" }, 3) == "0.3 ml"
+  expect measure(packed(Supply { name: "drops", amount: 0.1, unit: "ml" }, 3).amount(), "ml")
+    == "0.3 ml"
   stick = Supply { name: "chew stick", amount: 1 }
-  expect measure(stick, 10) == "10"
+  expect measure(packed(stick, 10).amount(), "") == "10"
   expect portion_of(stick) == "1 × chew stick"
 }
 

@@ -1,7 +1,7 @@
 // Puts the parts of a plan together. The claims on Plan are the rules in NOTES.md, and everything
 // that the program prints or writes is read from a Plan.
 
-import ./classroom { Classroom, Job, Supply }
+import ./classroom { Classroom, Job, Quantity, Supply }
 import ./hosting { Keeper }
 import ./packs { Portions }
 import ./schedule
@@ -170,6 +170,13 @@ pub fn Plan.helpers(self) -> Map<Chore, Size> {
 // One line of a packing list.
 pub data Item { job: Size, supply: Supply, portions: Portions }
 
+// How much of the supply all its portions come to.
+pub fn Item.amount(self) -> Quantity {
+  claim result.units == @supply.amount.units * (@portions.for_stay + @portions.spare)
+
+  Quantity(@supply.amount) * @portions.total()
+}
+
 spec fn is_enough(plan: Plan, stay: Stay, job: Int, portions: Portions) -> Bool {
   portions.for_stay == plan.is_due[job][stay.days.first..stay.days.last + 1].count(due => due)
     and portions.spare * plan.class.jobs[job].rhythm.gap >= plan.class.reserve
@@ -187,13 +194,38 @@ pub fn Plan.pack(self, stay: Stay) -> List<Item> {
     }
   }
 
+  // There's one line for each time that a job lists a supply, even if two are alike.
+  claim result.map(item => item.supply) == @class.jobs.flat_map(job => job.supplies)
+
+  claim every item in result {
+    item.job < @class.jobs.size and is_enough(self, stay, item.job, item.portions)
+  }
+
   var items = List<Item>()
   for at, job in @class.jobs {
+    invariant items.map(item => item.supply) == @class.jobs[..at].flat_map(done => done.supplies)
+    invariant every item in items {
+      item.job < at and is_enough(self, stay, item.job, item.portions)
+    }
+
     portions = packs.count_portions(job.rhythm.gap, @is_due[at], stay.days, @class.reserve)
-    for supply in job.supplies { items.push(Item { job: at, supply, portions }) }
+    items.append(job.supplies.map(supply => Item { job: at, supply, portions }))
   }
 
   items
+}
+
+// A host packs the total, does the stay's jobs, and then goes on from each job's next deadline. The
+// first time that there's no portion left is after the reserve has ended.
+pub proof fn pack_outlasts_the_reserve(plan: Plan, stay: Stay) {
+  require 0 <= stay.days.first and stay.days.last < plan.class.calendar.is_open.size
+  claim every item in plan.pack(stay) {
+    used = plan.is_due[item.job][stay.days.first..stay.days.last + 1].count(due => due)
+    left = item.portions.total() - used
+    left >= 0
+      and plan.next_deadline(item.job, stay.days.last) + left * plan.class.jobs[item.job].rhythm.gap
+        > stay.days.last + plan.class.reserve
+  }
 }
 
 pub fn Plan.is_covered(self) -> Bool {
