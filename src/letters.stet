@@ -5,6 +5,7 @@ import markup
 import time { Date }
 import ./calendar { short_form }
 import ./classroom { Job, Quantity, Supply }
+import ./handovers { Handover }
 import ./hosting { Family }
 import ./page
 import ./plan { Item, Plan }
@@ -14,24 +15,19 @@ fn name_and_contact(family: Family) -> Text {
   if family.contact is some(contact) { "{family.name} ({contact})" } else { family.name }
 }
 
-fn collection(plan: Plan, stay: Stay) -> Html {
-  calendar = plan.class.calendar
-  eve = stay.days.first - 1
-  match plan.keepers[eve] {
-    :teacher => "<b>Collect on {calendar.long_date(eve)}</b>, from school at the end of the day."
-    :host(host) => "<b>Collect on {calendar.long_date(stay.days.first)}</b>, in the morning, from {name_and_contact(plan.class.families[host])}."
-    :nobody => panic("a break is never covered in part")
+fn collection(plan: Plan, handover: Handover) -> Html {
+  date = plan.class.calendar.long_date(handover.day)
+  match handover.family {
+    none => "<b>Collect on {date}</b>, from school at the end of the day."
+    some(family) => "<b>Collect on {date}</b>, in the morning, from {name_and_contact(plan.class.families[family])}."
   }
 }
 
-fn handing_back(plan: Plan, stay: Stay) -> Html {
-  day = stay.days.last + 1
-  date = plan.class.calendar.long_date(day)
-  match plan.keepers[day] {
-    :teacher =>
-      "<b>Return on {date}</b>, to school in the morning, with any portions that are left."
-    :host(host) => "<b>Hand over on {date}</b>, in the morning, to {name_and_contact(plan.class.families[host])}. Pass on the equipment, and the packs for the rest of the break."
-    :nobody => panic("a break is never covered in part")
+fn handing_back(plan: Plan, handover: Handover) -> Html {
+  date = plan.class.calendar.long_date(handover.day)
+  match handover.family {
+    none => "<b>Return on {date}</b>, to school in the morning, with any portions that are left."
+    some(family) => "<b>Hand over on {date}</b>, in the morning, to {name_and_contact(plan.class.families[family])}. Pass on the equipment, and the packs for the rest of the break."
   }
 }
 
@@ -139,7 +135,11 @@ fn greeting(plan: Plan, stay: Stay) -> Html {
 }
 
 pub fn render(plan: Plan, stay: Stay) -> Html {
+  proved require plan.stays.has(stay)
+
   class = plan.class
+  start = collection(plan, handovers.collection(plan, stay))
+  end = handing_back(plan, handovers.handing_back(plan, stay))
   title = "{class.pet} is coming to stay"
   dates = class.calendar.describe(stay.days)
   spares = if class.reserve == 0 {
@@ -157,7 +157,7 @@ pub fn render(plan: Plan, stay: Stay) -> Html {
       {page.header(title, dates)}
       {greeting(plan, stay)}
       <p>Thank you for looking after {class.pet} for {stay.days.size().with_noun("day", "days")}.</p>
-      <div class="dates"><p>{collection(plan, stay)}</p><p>{handing_back(plan, stay)}</p></div>
+      <div class="dates"><p>{start}</p><p>{end}</p></div>
       <h2>Jobs to do</h2>
       <p>Each circle is a job for that day. Tick it when it's done.</p>
       {checklist(plan, stay)}
