@@ -57,6 +57,7 @@ pub fn Family.is_free(self, day: Int) -> Bool {
 
 // Returns the days of a break on which no family is free.
 pub fn days_without_offer(families: [Family], days: Span) -> List<Int> {
+  require 0 <= days.first and days.last < Size.largest()
   claim result.is_empty() == every day in days.first..days.last + 1 { has_an_offer(families, day) }
 
   var found = List<Int>()
@@ -83,10 +84,14 @@ type Share { offered: Int, hosted: Int = 0 }
 // comes the one that has hosted least, and then the one with the fewest other chances.
 fn next_host(families: [Family], shares: [Share], days: Span) -> Size {
   require shares.size == families.size
+  proved require has_an_offer(families, days.first)
   claim result < families.size and has_offered(families[result], days.first)
 
   var free = List<Size>()
   for at, family in families {
+    invariant every found in free { found < at and has_offered(families[found], days.first) }
+    invariant free.size > 0 or not has_an_offer(families[..at], days.first)
+
     if family.is_free(days.first) { free.push(at) }
   }
 
@@ -97,6 +102,9 @@ fn next_host(families: [Family], shares: [Share], days: Span) -> Size {
 // Returns a keeper for each day of a break.
 fn cover_break(families: [Family], edit shares: List<Share>, days: Span) -> List<Keeper> {
   require shares.size == families.size
+  require 0 <= days.first and days.last < Size.largest()
+  proved require every share in shares { share.hosted <= days.first }
+  claim every share in shares { share.hosted <= days.last + 1 }
   claim shares.size == families.size and result.size == days.last - days.first + 1
 
   claim if every day in days.first..days.last + 1 { has_an_offer(families, day) } {
@@ -115,6 +123,8 @@ fn cover_break(families: [Family], edit shares: List<Share>, days: Span) -> List
 
   var keepers = List<Keeper>(), host = next_host(families, shares, days)
   for day in days.first..days.last + 1 {
+    invariant every share in shares { share.hosted <= day }
+
     if not families[host].is_free(day) {
       host = next_host(families, shares, Span { first: day, last: days.last })
     }
@@ -158,6 +168,8 @@ pub fn arrange(families: [Family], is_open: [Bool]) -> List<Keeper> {
     invariant if 0 < keepers.size < is_open.size {
       is_open[keepers.size - 1] or is_open[keepers.size]
     }
+
+    invariant every share in shares { share.hosted <= keepers.size }
 
     day = keepers.size
     if is_open[day] {

@@ -138,6 +138,8 @@ fn chores_for_children(class: Classroom, is_due: [List<Bool>]) -> List<Chore> {
 
 pub fn Plan.new(take class: Classroom) -> Plan {
   claim identical(result.class, old class)
+  claim never panics
+  claim terminates
 
   is_open = class.calendar.is_open
   var is_due = List<List<Bool>>()
