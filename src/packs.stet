@@ -8,11 +8,7 @@ pub type Reserve = Int where 0 <= it <= most_days
 
 pub data Portions { for_stay: Int, spare: Int }
 
-pub fn Portions.total(self) -> Int {
-  claim result == @for_stay + @spare
-
-  @for_stay + @spare
-}
+pub fn Portions.total(self) -> Int { @for_stay + @spare }
 
 // A portion is used each time that the job is done.
 pub fn count_portions(gap: Gap, is_due: [Bool], days: Span, reserve: Reserve) -> Portions {
