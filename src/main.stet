@@ -61,6 +61,18 @@ fn read_plan(file: cli.File) -> Plan {
 }
 
 fn documents(made: Plan) -> List<Document> {
+  // Each stay's letter is saved under the date on which the stay starts.
+  claim result.size == 2 + made.stays.size
+  claim every at, stay in made.stays {
+    result[2 + at].name == folder.letter_name(made.class.calendar.date(stay.days.first))
+      and result[2 + at].html.text() == letters.render(made, stay).text()
+  }
+
+  // No page is saved over another.
+  claim every later, page in result {
+    every earlier in 0..later { result[earlier].name != page.name }
+  }
+
   var pages: List<Document> = [
     Document { name: folder.overview_name, html: overview.render(made) },
     Document { name: folder.charts_name, html: charts.render(made) },
@@ -94,6 +106,13 @@ fn print(text: Str) {
 }
 
 fn run(command: Command) -> Outcome {
+  // A plan only exits with 0 if every day has an adult, and with 1 if one doesn't.
+  claim if succeeds and command is :plan(_, _) {
+    any read_plan(_) returned made {
+      result == if made.keepers.has(:nobody) { Outcome.uncovered } else { Outcome.done }
+    }
+  }
+
   match command {
     :example => {
       print(class_file.example)
