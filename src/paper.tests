@@ -1,123 +1,158 @@
 // Checks the spec's rules from end to end. It writes a class file, and then reads only the words
-// on the charts and letters, so it covers the reading and the drawing that the proofs leave out.
+// on the pages, so it covers the reading and the drawing that the proofs leave out.
 
-import time { Date }
-import zone
 import ./charts
 import ./letters
 import ./reading { planned, words_of }
+import ./sketches { Sketch }
 
-// The plan is from Monday 11 January 2027, which is day 0, to Monday 1 February.
-const last_day = 21
+type Paper { sketch: Sketch, wall: Text, post: List<Text> }
 
-type Day = Int where 1 <= it < last_day
-type Count = Int where 0 <= it <= 8
-type Days { first: Day, more: Count }
-type Job { waited: Count, slack: Count, is_big: Bool }
-
-type Sketch {
-  closed: List<Days>,
-  reserve: Count,
-  jobs: [Job; 2],
-  is_excused: [[Bool; 2]; 3],
-  away: [List<Days>; 2],
-}
-
-fn Days.last(self) -> Int { min(@first + @more, last_day - 1) }
-
-fn includes(ranges: [Days], day: Int) -> Bool {
-  ranges.any(days => days.first <= day <= days.last())
-}
-
-fn Job.gap(self) -> Int { @waited + 1 + @slack }
-
-fn date(day: Int, pattern: Str = "%F") -> Text {
-  zone.format(pattern, Date { year: 2027, month: 1, day: 11 }.start_of_day() + 24h * day)
-}
-
-fn Sketch.file(self) -> Text {
-  var text = "pet: Nibbles\nteacher: Teacher\nreserve: {@reserve} days\n"
-  text.add("first day: {date(0)}\nlast day: {date(last_day)}\n")
-  for days in @closed {
-    text.add("closed: {date(days.first)} to {date(days.last())}\n")
+fn printed(sketch: Sketch) -> Paper {
+  plan = planned(sketch.file())
+  Paper {
+    sketch,
+    wall: words_of(charts.render(plan)),
+    post: plan.stays.map(stay => words_of(letters.render(plan, stay))),
   }
-
-  for at, job in @jobs {
-    text.add("job: Job{at}\n gap: {job.gap()} days\n last done: {date(-1 - job.waited)}\n")
-    text.add(" big cleaning: {if job.is_big { "yes" } else { "no" }}\n uses: Stuff, 1 g\n")
-  }
-
-  for at, excuses in @is_excused {
-    text.add("child: Child{at}\n")
-    for job, is_excused in excuses {
-      if is_excused { text.add(" excused from: Job{job}\n") }
-    }
-  }
-
-  for at, trips in @away {
-    text.add("host: Host{at}\n")
-    for days in trips {
-      text.add(" away: {date(days.first)} to {date(days.last())}\n")
-    }
-  }
-
-  text
 }
 
 fn cells(row: Str) -> List<Text> { row.split('|').map(cell => "{cell.trim()}") }
 
-// Returns the cell for this day in the row with this label, or "" if that week has no such row.
-fn chart_cell(words: Str, day: Int, label: Str) -> Text {
-  heading = date(day, "%A %-d %B")
-  chart = words.split_text("Who is helping").first_where(chart => chart.contains("| {heading} |"))
-    else panic("a school day has no chart")
+// Returns the adult in charge and then each job's cell, or none if the day is on no chart. A job
+// with no row that week has an empty cell.
+fn Paper.chart_column(self, day: Int) -> List<Text>? {
+  heading = @sketch.date(day, "%A %-d %B")
+  chart =
+    try @wall.split_text("Who is helping").first_where(chart => chart.contains("| {heading} |"))
   rows = chart.lines().map(row => cells(row))
   column = rows.filter_map(row => row.find(heading))[0]
-  rows.first_where(row => row[0] == label).map(row => row[column]) else ""
+  ["Grown-up in charge", "Job0", "Job1", "Job2"].map(
+    label => rows.first_where(row => row[0] == label).map(row => row[column]) else ""
+  )
 }
 
-test "the printed pages keep the rules" (sketch: Sketch) {
-  plan = planned(sketch.file())
-  wall = words_of(charts.render(plan))
-  post = plan.stays.map(stay => words_of(letters.render(plan, stay)))
-  var latest = sketch.jobs.map(job => -1 - job.waited)
+// What the pages say about one day. `letter` is none on a school day.
+type Entry { adult: Text, jobs: List<Text>, letter: Size? }
 
-  for day in 0..=last_day {
-    var is_done = [false, false]
-    if day % 7 < 5 and not includes(sketch.closed, day) {
-      expect chart_cell(wall, day, "Grown-up in charge") == "Teacher"
-      for job in 0..2 {
-        cell = chart_cell(wall, day, "Job{job}")
-        is_done[job] = cell != ""
-        for child, excuses in sketch.is_excused {
-          expect not (excuses[job] and cell == "Child{child} O")
-          expect excuses[job] or cell != "Teacher O"
-        }
-      }
+fn Paper.entry(self, day: Int) -> Entry {
+  label = "{@sketch.short_date(day)} |"
+  count = @post.sum(letter => letter.count("\n{label}"))
+  expect count == if @sketch.is_open(day) { 0 } else { 1 }
+
+  at = @post.find_where(letter => letter.contains("\n{label}")) else {
+    column = @chart_column(day) else panic("a school day has no chart")
+    return Entry { adult: column[0], jobs: column[1..], letter: none }
+  }
+
+  lines = @post[at].lines()
+  greeting = lines.filter(line => line.starts_with("Dear "))[0]
+  expect greeting.starts_with("Dear ___") == @post[at].contains("UNCOVERED")
+  Entry {
+    adult: if greeting.starts_with("Dear ___") {
+      "UNCOVERED"
     } else {
-      label = date(day, "%a %-d %b %Y |")
-      [letter] = post.filter(words => words.contains("\n{label}"))
-        else panic("a closed day needs one letter")
-      hosts = [0, 1].filter(host => letter.contains("Dear Host{host},"))
-      expect hosts.is_empty() == letter.contains("UNCOVERED")
-      expect hosts.all(host => not includes(sketch.away[host], day))
-      row = cells(letter.lines().filter(line => line.starts_with(label))[0])
-      is_done = [row[1] == "O", row[2] == "O"]
-    }
-
-    for at, job in sketch.jobs {
-      if is_done[at] { latest[at] = day }
-      expect day - latest[at] < job.gap()
-    }
+      greeting[5..].trim_suffix(",")
+    },
+    jobs: cells(lines.filter(line => line.starts_with(label))[0])[1..4],
+    letter: at,
   }
+}
 
-  for letter in post {
-    days = letter.lines()
-      .map(line => cells(line))
-      .filter(row => row.size > 1 and row[0].ends_with(" 2027"))
-    for at, job in sketch.jobs {
-      needed = days.count(row => row[at + 1] == "O") + (sketch.reserve + job.gap() - 1) / job.gap()
-      expect needed == 0 or letter.contains("Stuff Job{at} | {needed} × 1 g |")
+fn Paper.diary(self) -> List<Entry> { List.filled_by(@sketch.last_day() + 1, day => @entry(day)) }
+
+fn check_adults(sketch: Sketch, diary: [Entry]) {
+  for day, entry in diary {
+    if sketch.is_open(day) {
+      expect entry.adult == "Teacher"
+      continue
+    }
+
+    var first = day, is_coverable = true
+    while not sketch.is_open(first - 1) { first -= 1 }
+    for other in first..diary.size {
+      if sketch.is_open(other) { break }
+      if not sketch.hosts.any(host => host.is_free(other)) { is_coverable = false }
+    }
+
+    var allowed = List<Text>()
+    for at, host in sketch.hosts {
+      if host.is_free(day) { allowed.push("Host{at}") }
+    }
+
+    expect if is_coverable { allowed.has(entry.adult) } else { entry.adult == "UNCOVERED" }
+  }
+}
+
+fn check_gaps(sketch: Sketch, diary: [Entry]) {
+  for at, job in sketch.jobs {
+    var latest = job.last_done(), last_open = 0
+    for day, entry in diary {
+      if sketch.is_open(day) { last_open = day }
+      if entry.jobs[at] != "" {
+        expect job.is_big or day - latest == job.gap()
+        expect not job.is_big or day == last_open or day - last_open >= job.gap()
+        latest = day
+      }
+
+      expect day - latest < job.gap()
     }
   }
 }
+
+fn check_turns(sketch: Sketch, diary: [Entry]) {
+  for entry in diary.filter(entry => entry.letter is none) {
+    for at, job in sketch.jobs {
+      var allowed = List<Text>()
+      for child, excuses in sketch.is_excused {
+        if not excuses[at] and not job.is_for_adults { allowed.push("Child{child} O") }
+      }
+
+      if allowed.is_empty() { allowed.push("Teacher O") }
+      expect entry.jobs[at] == "" or allowed.has(entry.jobs[at])
+    }
+  }
+
+  turns = List.filled_by(
+    sketch.is_excused.size,
+    child => diary.sum(entry => entry.jobs.count(cell => cell == "Child{child} O")),
+  )
+  for a, excuses in sketch.is_excused {
+    for b, others in sketch.is_excused {
+      may_do_the_same =
+        [0, 1, 2].all(job => sketch.jobs[job].is_for_adults or excuses[job] == others[job])
+      expect not may_do_the_same or turns[a] <= turns[b] + 1
+    }
+  }
+}
+
+fn check_pack(sketch: Sketch, letter: Str, stay: [Entry]) {
+  var expected = List<Text>()
+  for at, job in sketch.jobs {
+    due = stay.count(entry => entry.jobs[at] == "O")
+    spare = (sketch.reserve + job.gap() - 1) / job.gap()
+    total = due + spare
+    if total == 0 { continue }
+    for portion in job.uses {
+      expected.push(
+        "O Stuff Job{at} | {total} × {portion.times(1)} | {due} | {spare} | {portion.times(total)} |"
+      )
+    }
+  }
+
+  expect letter.lines().filter(line => line.starts_with("O Stuff")).join("\n")
+    == expected.join("\n")
+}
+
+fn check(sketch: Sketch) {
+  paper = printed(sketch)
+  diary = paper.diary()
+  check_adults(sketch, diary)
+  check_gaps(sketch, diary)
+  check_turns(sketch, diary)
+  for at, letter in paper.post {
+    check_pack(sketch, letter, diary.filter(entry => entry.letter == at))
+  }
+}
+
+test "the printed pages keep the rules" (sketch: Sketch) { check(sketch) }
