@@ -1,6 +1,7 @@
 // Checks the spec's rules from end to end. It writes a class file, and then reads only the words
 // on the pages, so it covers the reading and the drawing that the proofs leave out.
 
+import ./calendar { Span }
 import ./charts
 import ./letters
 import ./reading { planned, words_of }
@@ -144,14 +145,87 @@ fn check_pack(sketch: Sketch, letter: Str, stay: [Entry]) {
     == expected.join("\n")
 }
 
+// Returns the runs of closed days with one adult.
+fn stays_in(diary: [Entry]) -> List<Span> {
+  var stays = List<Span>(), first = 0
+  for day in 1..diary.size {
+    if diary[day].adult == diary[first].adult { continue }
+    if diary[first].adult != "Teacher" { stays.push(Span { first, last: day - 1 }) }
+    first = day
+  }
+
+  stays
+}
+
+fn with_contact(host: Str) -> Text { "{host} (555-{host.trim_prefix("Host")})" }
+
+fn check_handovers(sketch: Sketch, diary: [Entry], letter: Str, stay: Span) {
+  eve = stay.first - 1
+  collection = if sketch.is_open(eve) {
+    "Collect on {sketch.long_date(eve)}, from school at the end of the day."
+  } else {
+    "Collect on {sketch.long_date(stay.first)}, in the morning, from {with_contact(diary[eve].adult)}."
+  }
+
+  next = stay.last + 1
+  handing_back = if sketch.is_open(next) {
+    "Return on {sketch.long_date(next)}, to school in the morning,"
+  } else {
+    "Hand over on {sketch.long_date(next)}, in the morning, to {with_contact(diary[next].adult)}."
+  }
+
+  lines = letter.lines()
+  expect lines[1] == sketch.span(stay.first, stay.last)
+  expect letter.contains(
+    " for {stay.size().with_noun("day", "days")}.\n{collection}\n{handing_back}"
+  )
+}
+
+fn check_overrun(sketch: Sketch, diary: [Entry], letter: Str, stay: Span) {
+  guide =
+    letter.cut_text("If the stay runs over |\n").1 else panic("a letter has a guide to the jobs")
+  for at, job in sketch.jobs {
+    latest =
+      diary[..stay.last + 1].find_last_where(entry => entry.jobs[at] != "") else job.last_done()
+    how_often = if job.gap() == 1 { "day" } else { "{job.gap()} days" }
+    row = cells(guide.lines()[at])
+    expect row[0] == "Job{at}"
+    expect row[1].starts_with("Adults only.") == job.is_for_adults
+    expect job.uses.all(portion => row[1].contains("Use {portion.times(1)} "))
+    expect row[2] == "{sketch.short_date(latest + job.gap())}, then every {how_often}"
+  }
+}
+
+// The class is told what the hosts were told, for the closed days of each week with school.
+fn check_closed_days_on_charts(paper: Paper, diary: [Entry]) {
+  for day, entry in diary {
+    if entry.letter is none { continue }
+    monday = day - paper.sketch.weekday(day)
+    has_chart =
+      diary[max(monday, 0)..min(monday + 7, diary.size)].any(other => other.letter is none)
+    mark = if entry.adult == "UNCOVERED" { "Who?" } else { "at home" }
+    jobs: List<Text> = entry.jobs.map(cell => cell.replace("O", mark))
+    expect paper.chart_column(day) == if has_chart { some([entry.adult] + jobs) } else { none }
+  }
+}
+
 fn check(sketch: Sketch) {
   paper = printed(sketch)
   diary = paper.diary()
   check_adults(sketch, diary)
   check_gaps(sketch, diary)
   check_turns(sketch, diary)
-  for at, letter in paper.post {
-    check_pack(sketch, letter, diary.filter(entry => entry.letter == at))
+  check_closed_days_on_charts(paper, diary)
+
+  stays = stays_in(diary)
+  expect paper.post.size == stays.size
+  for at, stay in stays {
+    letter = paper.post[at]
+    days = diary[stay.first..stay.last + 1]
+    expect days.all(entry => entry.letter == at)
+    check_pack(sketch, letter, days)
+    check_handovers(sketch, diary, letter, stay)
+    check_overrun(sketch, diary, letter, stay)
   }
 }
 

@@ -69,6 +69,12 @@ pub fn Sketch.date(self, day: Int, pattern: Str = "%F") -> Text {
 
 pub fn Sketch.short_date(self, day: Int) -> Text { @date(day, "%a %-d %b %Y") }
 
+pub fn Sketch.long_date(self, day: Int) -> Text { @date(day, "%A %-d %B %Y") }
+
+pub fn Sketch.span(self, first: Int, last: Int) -> Text {
+  if first == last { @short_date(first) } else { "{@short_date(first)} to {@short_date(last)}" }
+}
+
 // Weekdays count from 0 for Monday.
 pub fn Sketch.weekday(self, day: Int) -> Int { (@start + day) % 7 }
 
@@ -140,7 +146,9 @@ pub fn Sketch.file(self) -> Text {
   }
 
   for at, host in @hosts {
-    text.add("host: Host{at}\n{@lines(" free", host.free)}{@lines(" away", host.away)}")
+    text.add(
+      "host: Host{at}\n contact: 555-{at}\n{@lines(" free", host.free)}{@lines(" away", host.away)}"
+    )
   }
 
   text
