@@ -2,6 +2,8 @@
 import server/scenarios {
   CommandResult, check_all_or_nothing, check_concurrent, read_file, run_command, write_file,
 }
+import ./reading { planned }
+import ./sketches { Sketch }
 
 fn with_class(text: Str, scene: fn()) {
   files: [(Str, [u8])] = [("class.txt", text)]
@@ -90,6 +92,27 @@ test "--out writes the pages, and a second run replaces them" with scenarios {
     write_file("spring/.DS_Store", "")
     expect run_command("plan class.txt --out spring").exit_code == 0
     expect (read_file("spring/charts.html") else "").contains("Zoe")
+  })
+}
+
+test "the command saves and prints the pages of any class" (sketch: Sketch) with scenarios {
+  made = planned(sketch.file())
+  is_covered = List
+    .filled_by(sketch.last_day(), day => day)
+    .all(day => sketch.is_open(day) or sketch.hosts.any(host => host.is_free(day)))
+
+  with_class(sketch.file(), () => {
+    result = run_command("plan class.txt --out spring")
+    expect result.exit_code == if is_covered { 0 } else { 1 }
+    expect result.stdout == summary.text(made)
+    expect read_file("spring/charts.html") == charts.render(made).text()
+    index = read_file("spring/index.html") else ""
+    expect index == overview.render(made).text()
+    for stay in made.stays {
+      name = "letter-{sketch.date(stay.days.first)}.html"
+      expect index.contains("href=\"./{name}\"")
+      expect read_file("spring/{name}") == letters.render(made, stay).text()
+    }
   })
 }
 

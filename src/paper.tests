@@ -4,10 +4,12 @@
 import ./calendar { Span }
 import ./charts
 import ./letters
+import ./overview
 import ./reading { planned, words_of }
 import ./sketches { Sketch }
+import ./summary
 
-type Paper { sketch: Sketch, wall: Text, post: List<Text> }
+type Paper { sketch: Sketch, wall: Text, post: List<Text>, index: Text, screen: Text }
 
 fn printed(sketch: Sketch) -> Paper {
   plan = planned(sketch.file())
@@ -15,6 +17,8 @@ fn printed(sketch: Sketch) -> Paper {
     sketch,
     wall: words_of(charts.render(plan)),
     post: plan.stays.map(stay => words_of(letters.render(plan, stay))),
+    index: words_of(overview.render(plan)),
+    screen: summary.text(plan),
   }
 }
 
@@ -209,6 +213,30 @@ fn check_closed_days_on_charts(paper: Paper, diary: [Entry]) {
   }
 }
 
+// The teacher is shown every stay, and warned of just those that have no host.
+fn check_teachers_lists(paper: Paper, diary: [Entry], stays: [Span]) {
+  var index_rows = "", screen_rows = List<Text>(), warnings = List<Text>()
+  for stay in stays {
+    dates = paper.sketch.span(stay.first, stay.last)
+    adult = diary[stay.first].adult
+    index_rows.add("{dates} | {adult} | Letter and pack |\n")
+    screen_rows.push("{dates} {stay.size()} {adult}")
+    if adult == "UNCOVERED" { warnings.push("UNCOVERED: {dates}") }
+  }
+
+  expect paper.index.contains("\nDays | Host | To print |\n{index_rows}Turns\n")
+  screen: List<Text> = paper.screen.lines().map(line => line.words().list().join(" "))
+  expect screen.filter(line => line.split(' ').get(1)?.to_int() is not none) == screen_rows
+  for words in [paper.index, paper.screen] {
+    flagged = words.lines().filter(line => line.starts_with("UNCOVERED: "))
+    expect flagged.map(line => "{line.cut('.').0}") == warnings
+    for at, job in paper.sketch.jobs {
+      expect words.contains("No child may do \"Job{at}\"")
+        == (not job.is_for_adults and diary.any(entry => entry.jobs[at] == "Teacher O"))
+    }
+  }
+}
+
 fn check(sketch: Sketch) {
   paper = printed(sketch)
   diary = paper.diary()
@@ -218,6 +246,7 @@ fn check(sketch: Sketch) {
   check_closed_days_on_charts(paper, diary)
 
   stays = stays_in(diary)
+  check_teachers_lists(paper, diary, stays)
   expect paper.post.size == stays.size
   for at, stay in stays {
     letter = paper.post[at]
