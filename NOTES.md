@@ -45,5 +45,7 @@
 - A comment starts with a # at the start of a line, or with a space on each side.
 - A portion is 0.01 to 1,000,000, with at most two decimal places. Fractions such as 1/2, and commas
   in numbers, are refused. A gap or a reserve is at most 3,652,424 days, the span of all dates.
+- "In all" adds the portions up only if their unit is one or two plain words. For any other, such as
+  `1 lb 4 oz`, it repeats the count and the portion.
 - `--out` makes its folder, but not the folders above it, and doesn't follow a link. It discards
   .DS_Store and Thumbs.db along with the old pages.

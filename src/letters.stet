@@ -3,6 +3,7 @@
 
 import markup
 import time { Date }
+import unicode
 import ./calendar { short_form }
 import ./classroom { Job, Quantity, Supply }
 import ./handovers { Handover }
@@ -51,11 +52,24 @@ fn measure(amount: Quantity, unit: Str) -> Text {
 
 fn one_portion(supply: Supply) -> Text { measure(supply.amount, supply.unit) }
 
+// A longer unit may hold more of the amount, as in "1 lb 4 oz" or "1 and a half cups". Multiplying
+// just the first number would then leave the pack short.
+fn is_plain_unit(unit: Str) -> Bool {
+  unit.words().count() <= 2 and unit.chars.all(char => unicode.is_letter(char) or char is ' ' | '.')
+}
+
+fn portions(item: Item) -> Text { "{item.portions.total()} × {one_portion(item.supply)}" }
+
+fn in_all(item: Item) -> Text {
+  unit = item.supply.unit
+  if is_plain_unit(unit) { measure(item.amount(), unit) } else { portions(item) }
+}
+
 fn packing_row(plan: Plan, item: Item) -> Html {
   """
     <tr><td>{page.tick} {item.supply.name}<small>{plan.class.jobs[item.job].name}</small></td>
-    <td><b>{item.portions.total()} × {one_portion(item.supply)}</b></td><td>{item.portions.for_stay}</td>
-    <td>{item.portions.spare}</td><td>{measure(item.amount(), item.supply.unit)}</td></tr>
+    <td><b>{portions(item)}</b></td><td>{item.portions.for_stay}</td>
+    <td>{item.portions.spare}</td><td>{in_all(item)}</td></tr>
 
     """
 }

@@ -67,6 +67,18 @@ test "with no reserve, a supply that isn't needed isn't packed" {
   expect not words.contains("O bath sand")
 }
 
+test "a portion with more of its amount in the unit isn't added up short" {
+  portion = each("1 lb 4 oz", "1kg500g", "1 to 2 tsp", "1 and a half cups", "1 cup ½")
+  words = letter(example.replace("hamster mix, 10 g", "hamster mix, {portion}"), 0)
+  printed = portion.replace("1kg", "1 kg")
+  expect words.contains("| 5 × {printed} | 3 | 2 | 5 × {printed} |")
+}
+
+test "a unit of two words is added up" {
+  words = letter(example.replace("hamster mix, 10 g", "hamster mix, 1.5 fl. oz"), 0)
+  expect words.contains("| 5 × 1.5 fl. oz | 3 | 2 | 7.5 fl. oz |")
+}
+
 fn packed(supply: Supply, count: Int) -> Item {
   Item { job: 0, supply, portions: Portions { for_stay: count - 1, spare: 1 } }
 }
