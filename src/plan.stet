@@ -43,6 +43,7 @@ spec fn is_scheduled(jobs: [Job], is_open: [Bool], is_due: [List<Bool>]) -> Bool
     is_due[at].size == is_open.size
       and schedule.keeps_gap(job.rhythm, is_due[at])
       and (not job.rhythm.is_big or schedule.spares_hosts(job.rhythm.gap, is_open, is_due[at]))
+      and (job.rhythm.is_big or schedule.waits_whole_gap(job.rhythm, is_due[at]))
   }
 }
 

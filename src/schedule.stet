@@ -33,6 +33,15 @@ pub spec fn spares_hosts(gap: Int, is_open: [Bool], is_due: [Bool]) -> Bool {
   }
 }
 
+// The job is never done until its whole gap has gone by.
+pub spec fn waits_whole_gap(rhythm: Rhythm, is_due: [Bool]) -> Bool {
+  every day, due in is_due {
+    if due {
+      day >= rhythm.last_done + rhythm.gap and not is_done_within(is_due, day + 1 - rhythm.gap, day)
+    }
+  }
+}
+
 // Whether `day` is the last school day on which a job with this deadline can be done.
 fn is_last_chance(is_open: [Bool], day: Size, deadline: Int) -> Bool {
   require day <= deadline
@@ -61,6 +70,7 @@ pub fn place(rhythm: Rhythm, is_open: [Bool]) -> List<Bool> {
   claim result.size == is_open.size
   claim keeps_gap(rhythm, result)
   claim if rhythm.is_big { spares_hosts(rhythm.gap, is_open, result) }
+  claim rhythm.is_big or waits_whole_gap(rhythm, result)
 
   var is_due = List.filled(is_open.size, false)
   var previous = rhythm.last_done, latest = rhythm.last_done
@@ -81,6 +91,8 @@ pub fn place(rhythm: Rhythm, is_open: [Bool]) -> List<Bool> {
     }
 
     invariant if rhythm.is_big { spares_hosts(rhythm.gap, is_open, is_due) }
+    invariant rhythm.is_big
+      or (waits_whole_gap(rhythm, is_due) and not is_done_within(is_due, latest + 1, is_due.size))
 
     // The last school day before a deadline is never passed over.
     invariant if rhythm.is_big

@@ -18,19 +18,22 @@ pub spec fn respects_excuses(children: [Child], turns: [Turn]) -> Bool {
   }
 }
 
-spec fn can_stand_in(child: Child, other: Child) -> Bool {
-  every job in child.excused_from { other.excused_from.has(job) }
+// The child may do every job that `other` was given.
+spec fn can_stand_in(child: Child, other: Int, turns: [Turn]) -> Bool {
+  every turn in turns {
+    if turn.child is some(chosen) and chosen == other { not child.excused_from.has(turn.chore.job) }
+  }
 }
 
 spec fn turn_count(turns: [Turn], child: Int) -> Int {
   turns.count(turn => turn.child is some(chosen) and chosen == child)
 }
 
-// Nobody gets two turns more than a child who could have done all the same jobs.
+// Nobody gets two turns more than a child who could have taken each of their turns.
 pub spec fn is_fair(children: [Child], turns: [Turn]) -> Bool {
   every a in 0..children.size {
     every b in 0..children.size {
-      if can_stand_in(children[b], children[a]) { turn_count(turns, a) <= turn_count(turns, b) + 1 }
+      if can_stand_in(children[b], a, turns) { turn_count(turns, a) <= turn_count(turns, b) + 1 }
     }
   }
 }
