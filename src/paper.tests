@@ -6,7 +6,7 @@ import ./charts
 import ./letters
 import ./overview
 import ./reading { planned, words_of }
-import ./sketches { Sketch }
+import ./sketches { Days, Host, Job, Portion, Sketch }
 import ./summary
 
 type Paper { sketch: Sketch, wall: Text, post: List<Text>, index: Text, screen: Text }
@@ -259,3 +259,34 @@ fn check(sketch: Sketch) {
 }
 
 test "the printed pages keep the rules" (sketch: Sketch) { check(sketch) }
+
+// The days from Friday 15 to Monday 18 January, with a bit of `pattern` for each.
+fn days_in(pattern: Int) -> List<Days> {
+  [4, 5, 6, 7]
+    .filter(day => ((pattern >> (day - 4)) & 1) == 1)
+    .map(day => Days { first: day, more: 0 })
+}
+
+// Generated classes seldom have a handover.
+test "the pages keep the rules, however three families split a long weekend" {
+  uses: List<Portion> = [Portion { hundredths: 750, unit: :grams }]
+  daily = Job { waited: none, slack: 0, is_big: false, is_for_adults: false, uses }
+  for free in 0..16 {
+    for away in 0..16 {
+      check(Sketch {
+        start: 0,
+        shorter_by: 20,
+        week: none,
+        closed: [Days { first: 3, more: 3 }],
+        reserve: 2,
+        jobs: [daily, Job { ..daily, slack: 1 }, Job { ..daily, slack: 2, is_big: true }],
+        is_excused: [],
+        hosts: [
+          Host { free: days_in(free), away: [] },
+          Host { free: [], away: days_in(away) },
+          Host { free: [Days { first: 5, more: 0 }], away: [] },
+        ],
+      })
+    }
+  }
+}
