@@ -49,6 +49,13 @@ test "an uncovered break is flagged, with the days that need an offer" with scen
   })
 }
 
+test "a day with an offer isn't listed among those that need one" with scenarios {
+  with_class(short_of_hosts().replace("2027-02-17 to 2027-02-19", "2027-02-19"), () => {
+    expect run_command("plan class.txt").stdout
+      .contains("No host is free Thu 18 Feb 2027 or Sat 20 Feb 2027 to Sun 21 Feb 2027.\n")
+  })
+}
+
 test "a class with no children or hosts is told what's missing" with scenarios {
   with_class(class_file.example.cut_text("child:").0, () => {
     result = run_command("plan class.txt")
@@ -117,7 +124,12 @@ test "the command saves and prints the pages of any class" (sketch: Sketch) with
 }
 
 test "a folder with the teacher's own files is left alone" with scenarios {
-  path = each("spring/marks.txt", "spring/charts.html", "spring/old/charts.html")
+  path = each(
+    "spring/marks.txt",
+    "spring/charts.html",
+    "spring/old/charts.html",
+    "spring/Thumbs.db/marks.txt",
+  )
   with_class(class_file.example, () => {
     write_file(path, "mine")
     result = run_command("plan class.txt --out spring")

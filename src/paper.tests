@@ -237,12 +237,28 @@ fn check_teachers_lists(paper: Paper, diary: [Entry], stays: [Span]) {
   }
 }
 
+fn check_turn_table(paper: Paper, diary: [Entry]) {
+  for child, excuses in paper.sketch.is_excused {
+    var row = "\nChild{child} |", total = 0
+    for at, job in paper.sketch.jobs {
+      count = diary.count(entry => entry.jobs[at] == "Child{child} O")
+      total += count
+      if not job.is_for_adults {
+        row.add(if excuses[at] { " excused |" } else { " {count} |" })
+      }
+    }
+
+    expect paper.index.contains("{row} {total} |")
+  }
+}
+
 fn check(sketch: Sketch) {
   paper = printed(sketch)
   diary = paper.diary()
   check_adults(sketch, diary)
   check_gaps(sketch, diary)
   check_turns(sketch, diary)
+  check_turn_table(paper, diary)
   check_closed_days_on_charts(paper, diary)
 
   stays = stays_in(diary)

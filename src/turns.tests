@@ -34,3 +34,11 @@ test "a job that no child may do is given to none" {
   expect rota([child("A", [1]), child("B", [1])], 2, 2) == "A- B-"
   expect rota([], 2, 1) == "- -"
 }
+
+test "a tie goes to a child with no other job that day, even one who has done the job more" {
+  chores = [(0, 1), (1, 0), (2, 2), (3, 2), (3, 1)].map(((day, job)) => Chore { day, job })
+
+  // Before the last chore each has had the same number of turns, and only A has done job 1.
+  turns = share([child("A", [2]), child("B", [0])], chores)
+  expect turns.map(turn => turn.child) == [0, 0, 1, 1, 0]
+}
