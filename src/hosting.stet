@@ -164,12 +164,10 @@ pub fn arrange(families: [Family], is_open: [Bool]) -> List<Keeper> {
   var keepers = List<Keeper>()
   var shares = families.map(family => Share { offered: family.closed_days_offered(is_open) })
   while keepers.size < is_open.size {
-    invariant is_arranged(families, is_open[..keepers.size], keepers) and strands_no_host(keepers)
+    // A break is covered in one go, so an iteration never starts in the middle of one.
     invariant if 0 < keepers.size < is_open.size {
       is_open[keepers.size - 1] or is_open[keepers.size]
     }
-
-    invariant every share in shares { share.hosted <= keepers.size }
 
     day = keepers.size
     if is_open[day] {

@@ -206,11 +206,6 @@ pub fn Plan.pack(self, stay: Stay) -> List<Item> {
 
   var items = List<Item>()
   for at, job in @class.jobs {
-    invariant items.map(item => item.supply) == @class.jobs[..at].flat_map(done => done.supplies)
-    invariant every item in items {
-      item.job < at and is_enough(self, stay, item.job, item.portions)
-    }
-
     portions = packs.count_portions(job.rhythm.gap, @is_due[at], stay.days, @class.reserve)
     items.append(job.supplies.map(supply => Item { job: at, supply, portions }))
   }

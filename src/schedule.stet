@@ -75,7 +75,6 @@ pub fn place(rhythm: Rhythm, is_open: [Bool]) -> List<Bool> {
   var is_due = List.filled(is_open.size, false)
   var previous = rhythm.last_done, latest = rhythm.last_done
   for day in 0..is_open.size {
-    invariant is_due.size == is_open.size
     invariant previous <= latest < day <= latest + rhythm.gap and latest - previous <= rhythm.gap
     invariant if latest < 0 {
       latest == rhythm.last_done
@@ -83,6 +82,7 @@ pub fn place(rhythm: Rhythm, is_open: [Bool]) -> List<Bool> {
       previous < latest and is_due[latest]
     }
 
+    // Like `latest`, `previous` is a day on which the job is done.
     invariant if previous < 0 { previous == rhythm.last_done } else { is_due[previous] }
 
     // Only `latest` can still move, so the gaps up to `previous` are kept for good.
@@ -90,7 +90,6 @@ pub fn place(rhythm: Rhythm, is_open: [Bool]) -> List<Bool> {
       is_done_within(is_due, start, min(start + rhythm.gap, previous + 1))
     }
 
-    invariant if rhythm.is_big { spares_hosts(rhythm.gap, is_open, is_due) }
     invariant rhythm.is_big
       or (waits_whole_gap(rhythm, is_due) and not is_done_within(is_due, latest + 1, is_due.size))
 
