@@ -5,6 +5,9 @@
 - **Should a break be covered in part?** If no family is free on one of its days, the whole break
   is flagged as uncovered. Otherwise a family would be left holding the hamster, with the school
   shut and nobody to hand it to.
+- **Can a family hand over on the morning of a day that it isn't free?** It's taken that it can. A
+  shared break changes hands on the first such day, so a family that leaves the night before has to
+  list one more day as `away`.
 - **What is the reserve counted in?** It's taken to be days: a pack has to last if the hamster comes
   back that many days late.
 - **Which days does a host look after?** Only the closed ones. The class does the jobs on the day

@@ -75,27 +75,51 @@ Keys in bold are required, and those marked + can be repeated.
 
 ## What's proved
 
-These hold for every plan that the program makes, given the class as it was read:
+The proofs start from the class as it was read, and stop at the days, numbers and choices of person
+that the pages are written from. Within that, these hold for every class:
 
-- No job waits longer than its gap, from when it was last done to the end of the plan.
-- A big cleaning only falls on a closed day if school has been closed for the job's whole gap.
-- Every day has the teacher, has a host who offered that day, or is marked as uncovered. The teacher
-  never has a day that's listed as closed.
-- A day is only uncovered if no host is free on some day of the same break, and no break is covered
-  in part.
-- No child is given a job that they're excused from, or one for adults.
-- No child gets two turns more than a child who may do all the same jobs.
-- Every closed day is in a stay. A stay's pack has each supply of each job: a portion for every time
-  that the job is due, and spares that last through the reserve.
+- **Days.** The plan has every day from the first to the last. A day has school just if it's in the
+  school week and isn't listed as closed. The calendar is only refused if it ends before it starts,
+  or if either end has no school.
+- **Gaps.** No job waits longer than its gap, from when it was last done to the end of the plan. One
+  that isn't a big cleaning waits exactly its gap. A big cleaning only falls on a closed day if
+  school has been closed for the job's whole gap.
+- **Adults.** The teacher has the school days. Every other day has a host who offered that day, or
+  is marked as uncovered. A day is only uncovered if no host is free on some day of the same break,
+  and no break is covered in part.
+- **Turns.** Each job that's due in class and isn't for adults has exactly one turn, and there are
+  no others. It never goes to an excused child, and only goes to no child if all are excused. The
+  charts look up that same child. No child gets two turns more than one who could have taken each of
+  their turns.
+- **Stays.** Every closed day is in exactly one stay, and the stays are in order. Each has a letter
+  among the pages to save, and no two pages have the same file name.
+- **Handovers.** A host collects at school on the school day just before the stay, or from the
+  previous host on its first day. They give the hamster up on the day after its last, at school if
+  that's open, or else to that day's host. Two hosts who meet are given the same day, and each other.
+- **Packs.** A pack has a line for each supply of each job, and the letter's list only leaves out
+  those with no portions. The total has a portion for every time that the job is due in the stay,
+  and then lasts through the reserve. The amount that's worked out for "In all" is exactly that many
+  portions.
+- **If the stay runs over.** The date is one gap after the job is last done, up to the end of the
+  stay, and is always after the stay.
+- **Finishing.** Making the plan always ends, and can't crash unless memory runs out. Once the plan
+  has been printed, the exit code is 1 if a day is uncovered, and 0 if none is.
+- **Saving.** A folder is only replaced after it has passed the check for the teacher's own files.
 
 ## What's only tested
 
-- Reading the class file, the dates of weekdays, and the words on the pages. One test makes up
-  classes, and checks the gaps, adults, excuses and portions from the charts and letters alone.
-- That each job in class is offered to the children exactly once, and the choice among children or
-  hosts who could equally go next.
-- That a crash, a full disk or a second run leaves the old pages or the new ones, and that other
-  files are left alone.
-- That a plan is made at all: a slip in the program would stop it with a message.
+- Reading the class file, and turning the plan into words: names, written dates and amounts, table
+  cells and warnings. Tests make up classes that start on any weekday, with other school weeks,
+  `free` and `away` dates, jobs for adults and portions of any size. They check the rules above from
+  the words on the pages alone, and that the command saves those pages. Another does so for 256 ways
+  in which families could split a long weekend.
+- The choice among children or hosts who could equally go next, and which school day a big cleaning
+  moves to.
+- Which units are added up under "In all".
+- That the check on a folder finds the teacher's own files, and that a crash, a full disk or a second
+  run leaves the old pages or the new ones.
+
+That reading the file and writing the pages can't crash isn't proved. Their lookups and sums are
+checked at run time, so a slip there would stop the program with a message.
 
 How a browser lays the pages out isn't tested, so look at the print preview.
