@@ -102,8 +102,8 @@ that the pages are written from. Within that, these hold for every class:
   portions.
 - **If the stay runs over.** The date is one gap after the job is last done, up to the end of the
   stay, and is always after the stay.
-- **Finishing.** Making the plan always ends, and can't crash unless memory runs out. Once the plan
-  has been printed, the exit code is 1 if a day is uncovered, and 0 if none is.
+- **Finishing.** Making the plan always ends, and can't crash unless memory runs out. A run that
+  prints its plan ends as "uncovered" just if a day is. Turning that into exit code 1 is only tested.
 - **Saving.** A folder is only replaced after it has passed the check for the teacher's own files.
 
 ## What's only tested
