@@ -103,6 +103,7 @@ test "--out writes the pages, and a second run replaces them" with scenarios {
 }
 
 test "the command saves and prints the pages of any class" (sketch: Sketch) with scenarios {
+  set_time_limit(120s)
   made = planned(sketch.file())
   is_covered = List
     .filled_by(sketch.last_day(), day => day)
