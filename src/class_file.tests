@@ -70,6 +70,12 @@ test "a closed day that's indented by mistake is refused" {
     == "9: \"closed:\" can't be indented under \"closed:\""
 }
 
+test "the dates of a host who is commented out don't go to the host above" {
+  hosts = "host: Kim\n  free: 2027-01-12\n# host: Tom\n  free: 2027-01-16 to 2027-01-17"
+  expect complaint(smallest + hosts)
+    == "11: this belongs to \"host: Tom\", which is commented out. Put a # before this line too"
+}
+
 test "the plan's ends are checked" {
   expect complaint(smallest + "closed: 2027-01-11") == "3: the first day has to be a school day"
   expect complaint(smallest + "closed: 2027-01-18")
