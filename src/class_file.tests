@@ -1,4 +1,5 @@
 import ./classroom { Supply }
+import ./sketches { Sketch }
 
 const smallest = """
   pet: Biscuit
@@ -12,6 +13,10 @@ const smallest = """
   """
 
 fn parse(text: Str) -> Classroom { read(outline.read(text)) }
+
+fn accepted(text: Str) -> Classroom? {
+  some(parse(text)) catch _ { none }
+}
 
 fn complaint(text: Str) -> Text {
   _ = parse(text) catch mistake { return "{mistake.line else 0}: {mistake.message}" }
@@ -74,6 +79,37 @@ test "the dates of a host who is commented out don't go to the host above" {
   hosts = "host: Kim\n  free: 2027-01-12\n# host: Tom\n  free: 2027-01-16 to 2027-01-17"
   expect complaint(smallest + hosts)
     == "11: this belongs to \"host: Tom\", which is commented out. Put a # before this line too"
+}
+
+table CommentStyle | mark: Str {
+  spaced           | "# "
+  tight            | "#"
+  doubled          | "## "
+  indented         | "  #\t"
+}
+
+// Writes the file with a mark before the lines from `first` up to `end`.
+fn commented_out(lines: [Str], first: Int, end: Int, mark: Str) -> Text {
+  List
+    .filled_by(lines.size, at => "{if first <= at < end { mark } else { "" }}{lines[at]}")
+    .join("\n")
+}
+
+test "commenting a line out never changes another entry" (sketch: Sketch, style: CommentStyle) {
+  file = sketch.file()
+  lines = file.lines()
+  for at, line in lines {
+    var end = at + 1
+    while not line.starts_with(" ") and end < lines.size and lines[end].starts_with(" ") {
+      end += 1
+    }
+
+    // With its indented lines, it's as good as deleted. Without them, it may be refused instead.
+    deleted = accepted("{lines[..at].join("\n")}\n{lines[end..].join("\n")}")
+    expect accepted(commented_out(lines, at, end, style.mark)) == deleted
+    alone = accepted(commented_out(lines, at, at + 1, style.mark))
+    expect alone is none or alone == deleted
+  }
 }
 
 test "the plan's ends are checked" {
