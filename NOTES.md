@@ -45,7 +45,8 @@
   week has no row. Charts show no excuses or contact details.
 - An unknown key, an excuse for an unknown job, and two jobs, children or hosts with one name are
   refused. Capitals don't count. Dates that miss the plan altogether only get a warning.
-- A comment starts with a # at the start of a line, or with a space on each side.
+- A comment starts with a # at the start of a line, or with a space on each side. A job, child or
+  host that's commented out without its indented lines is refused.
 - A portion is 0.01 to 1,000,000, with at most two decimal places. Fractions such as 1/2, and commas
   in numbers, are refused. A gap or a reserve is at most 3,652,424 days, the span of all dates.
 - "In all" adds the portions up only if their unit is one or two plain words. For any other, such as

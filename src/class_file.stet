@@ -127,6 +127,7 @@ fn with_distinct_names(top: Section, key: Str) -> List<Line> {
 }
 
 pub fn read(file: Outline) -> Classroom {
+  file.refuse_leftovers(headings)
   top = file.top
   top.allow(settings + headings)
   for line in top.lines {

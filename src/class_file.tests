@@ -81,6 +81,12 @@ test "the dates of a host who is commented out don't go to the host above" {
     == "11: this belongs to \"host: Tom\", which is commented out. Put a # before this line too"
 }
 
+test "a comment that isn't a heading can come among an entry's lines" {
+  comment = each("# Note: has a cat", "#  away: 2027-01-16", "# a good host")
+  family = parse(smallest + "host: Kim\n{comment}\n  contact: 555").families[0]
+  expect family == Family { name: "Kim", contact: "555" }
+}
+
 table CommentStyle | mark: Str {
   spaced           | "# "
   tight            | "#"

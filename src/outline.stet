@@ -13,7 +13,11 @@ pub fn Line.mistake(self, message: Str) -> Mistake { Mistake { line: @number, me
 // Lines at one level. Those that are indented have a heading, and those at the margin don't.
 pub data Section { heading: Line?, lines: List<Line> }
 
-pub data Outline { top: Section, indented: Map<Int, List<Line>> }
+pub data Outline {
+  top: Section,
+  indented: Map<Int, List<Line>>,  // By the number of their heading.
+  commented_out: List<Line>,       // The comments that would be lines if their # were removed.
+}
 
 // A # only starts a comment at the start of a line or between spaces, so that "Room #4" is a value.
 fn without_comment(text: Str) -> Str {
@@ -33,11 +37,22 @@ fn read_line(number: Int, text: Str) -> Line {
   line
 }
 
+fn read_comment(number: Int, text: Str) -> Line? {
+  (key, some(value)) = text.trim_chars(comment_marks).cut(':') else return none
+  Line { number, key: unicode.name_key(key), value: unicode.trim(value) }
+}
+
+const comment_marks = ascii_set("# ")
+
 pub fn read(text: Str) -> Outline {
-  var lines = List<Line>(), indented = Map<Int, List<Line>>()
+  var lines = List<Line>(), indented = Map<Int, List<Line>>(), commented_out = List<Line>()
   for index, written in text.trim_prefix("\u{feff}").replace("\t", " ").lines() {
-    content = without_comment(unicode.trim(written))
-    if content.is_empty() { continue }
+    trimmed = unicode.trim(written)
+    content = without_comment(trimmed)
+    if content.is_empty() {
+      if read_comment(index + 1, trimmed) is some(comment) { commented_out.push(comment) }
+      continue
+    }
 
     line = read_line(index + 1, content)
     if written.starts_with(content) {
@@ -48,12 +63,25 @@ pub fn read(text: Str) -> Outline {
     }
   }
 
-  Outline { top: Section { heading: none, lines }, indented }
+  Outline { top: Section { heading: none, lines }, indented, commented_out }
 }
 
 // Returns the lines that are indented under `heading`.
 pub fn Outline.under(self, heading: Line) -> Section {
   Section { heading, lines: @indented.get(heading.number) else [] }
+}
+
+// Fails if a heading with one of these keys is commented out, and its indented lines aren't. They
+// would otherwise be taken for those of the heading above it.
+pub fn Outline.refuse_leftovers(self, keys: [Text]) {
+  for comment in @commented_out {
+    if not keys.has(comment.key) { continue }
+    above = @top.lines.last_where(line => line.number < comment.number) else continue
+    leftover = @under(above).lines.first_where(line => line.number > comment.number) else continue
+    fail leftover.mistake(
+      "this belongs to \"{comment.key}: {comment.value}\", which is commented out. Put a # before this line too"
+    )
+  }
 }
 
 // Fails if a line has any other key, so that a slip of the pen is never passed over.
