@@ -48,3 +48,8 @@ test "a portion that could be misread is refused" {
   expect supply(line("mix, {portion}")) fails Mistake { line: 1, .. }
   expect supply(line(each("mix", ", 10 g", "mix, 1000001 g"))) fails Mistake { line: 1, .. }
 }
+
+test "a number with a separator in it isn't read as a smaller one" {
+  written = each("bedding 1,500 ml", "mix 7,5 g", "bedding, 1.500 ml")
+  expect supply(line(written)) fails Mistake { line: 1, .. }
+}
