@@ -1,4 +1,5 @@
 import ./outline { Mistake }
+import ./sketches { Hundredths }
 
 fn line(value: Str) -> Line { Line { number: 1, key: "key", value } }
 
@@ -52,4 +53,25 @@ test "a portion that could be misread is refused" {
 test "a number with a separator in it isn't read as a smaller one" {
   written = each("bedding 1,500 ml", "mix 7,5 g", "bedding, 1.500 ml")
   expect supply(line(written)) fails Mistake { line: 1, .. }
+}
+
+test "however a number is written, it's read as meant or refused" (hundredths: Hundredths) {
+  // A small number has no thousands to separate, so each is also tried with a thousand more.
+  for amount in [hundredths, hundredths + 100_000, hundredths / 100 * 100 + 100_000] {
+    for after_name in [", ", ",", " "] {
+      for separator in ["", ",", ".", " ", "\u{a0}", "'"] {
+        for point in [".", ","] {
+          whole = (amount / 100).with_commas().replace(",", separator)
+          fraction = if amount % 100 == 0 { "" } else { "{point}{(amount % 100).zero_pad(2)}" }
+          portion = supply(line("mix{after_name}{whole}{fraction} g")) catch _ {
+            is_plain = after_name != " " and separator == "" and point == "."
+            expect not is_plain or amount > 100_000_000
+            continue
+          }
+
+          expect (portion.name, portion.amount.units, portion.unit) == ("mix", amount, "g")
+        }
+      }
+    }
+  }
 }
