@@ -72,11 +72,14 @@ pub fn weekdays(line: Line) -> List<Weekday> {
 pub fn supply(line: Line) -> Supply {
   mistake = line.mistake("expected a supply and one portion of it, such as \"hamster mix, 7.5 g\"")
 
-  // Cutting at the first comma refuses "7,5 g" and "1,000 g", which the last would misread.
+  // Cutting at the first comma refuses "mix, 1,500 g", which the last would misread. In
+  // "mix 1,500 g", even the first is part of the number.
   (name, some(portion)) = line.value.cut(',') else fail mistake
+  if name.bytes.last()?.is_digit() == true and portion.get(0)?.is_digit() == true { fail mistake }
+
   measure = unicode.trim(portion)
   end = measure.skip(0, number_characters)
-  quantity = Quantity.read(measure[..end]) else fail mistake
+  quantity = read_quantity(measure[..end]) else fail mistake
   unit = unicode.trim(measure[end..])
   if name.is_empty() or not starts_like_a_unit(unit) { fail mistake }
 
@@ -86,6 +89,12 @@ pub fn supply(line: Line) -> Supply {
 }
 
 const number_characters = ascii_set("0123456789.")
+
+// A third decimal place is refused even if it's 0, since many people write 1500 as "1.500".
+fn read_quantity(number: Str) -> Quantity? {
+  if number.cut('.').1 is some(places) and places.size > 2 { return none }
+  Quantity.read(number)
+}
 
 // Anything but a letter would be more of the number, as in "1/2 cup" or "1 1/2 cups".
 fn starts_like_a_unit(unit: Str) -> Bool {

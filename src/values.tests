@@ -41,6 +41,8 @@ test "a portion has an amount, and may have a unit" {
   expect supply(line("hamster mix, 7.5 g"))
     == Supply { name: "hamster mix", amount: 7.5, unit: "g" }
   expect supply(line("sand,200ml")) == Supply { name: "sand", amount: 200, unit: "ml" }
+  expect supply(line("vitamin B12, 2 drops"))
+    == Supply { name: "vitamin B12", amount: 2, unit: "drops" }
   expect supply(line("chew stick, 1")) == Supply { name: "chew stick", amount: 1 }
 }
 
