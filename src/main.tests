@@ -66,6 +66,18 @@ test "a class with no children or hosts is told what's missing" with scenarios {
   })
 }
 
+test "the teacher is warned if a host is away when they're to collect or return" with scenarios {
+  trips = "away: 2027-01-11 to 2027-01-15, 2027-01-19, 2027-02-13"
+  with_class(class_file.example.replace("away: 2027-02-13", trips), () => {
+    result = run_command("plan class.txt")
+    expect result.exit_code == 0
+    expect result.stdout.contains("""
+      Mei Chen is away on Fri 15 Jan 2027, but is asked to collect Biscuit from school that day.
+      Mei Chen is away on Tue 19 Jan 2027, but is asked to return Biscuit to school that day.
+      """)
+  })
+}
+
 test "a holiday in the wrong year gets a warning" with scenarios {
   with_class(class_file.example.replace("2027-01-18", "2026-01-18"), () => {
     result = run_command("plan class.txt")
