@@ -237,6 +237,33 @@ fn check_teachers_lists(paper: Paper, diary: [Entry], stays: [Span]) {
   }
 }
 
+// The teacher is warned just when a letter sends its host to school on a day when they're away.
+fn check_trips_to_school(paper: Paper) {
+  sketch = paper.sketch
+  var expected = List<Text>()
+  for letter in paper.post {
+    for at, host in sketch.hosts {
+      if not letter.contains("Dear Host{at},") { continue }
+      for day in 0..=sketch.last_day() {
+        if not host.is_away(day) { continue }
+        opening = "Host{at} is away on {sketch.short_date(day)}, but is asked to"
+        if letter.contains("Collect on {sketch.long_date(day)}, from school") {
+          expected.push("{opening} collect Nibbles from school that day.")
+        }
+
+        if letter.contains("Return on {sketch.long_date(day)}, to school") {
+          expected.push("{opening} return Nibbles to school that day.")
+        }
+      }
+    }
+  }
+
+  for words in [paper.index, paper.screen] {
+    expect words.lines().filter(line => line.contains(" is away ")).join("\n")
+      == expected.join("\n")
+  }
+}
+
 fn check_turn_table(paper: Paper, diary: [Entry]) {
   for child, excuses in paper.sketch.is_excused {
     var row = "\nChild{child} |", total = 0
@@ -260,6 +287,7 @@ fn check(sketch: Sketch) {
   check_turns(sketch, diary)
   check_turn_table(paper, diary)
   check_closed_days_on_charts(paper, diary)
+  check_trips_to_school(paper)
 
   stays = stays_in(diary)
   check_teachers_lists(paper, diary, stays)

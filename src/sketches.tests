@@ -45,8 +45,10 @@ fn includes(ranges: [Days], day: Int) -> Bool {
   ranges.any(days => days.first <= day <= days.first + days.more)
 }
 
+pub fn Host.is_away(self, day: Int) -> Bool { includes(@away, day) }
+
 pub fn Host.is_free(self, day: Int) -> Bool {
-  (@free.is_empty() or includes(@free, day)) and not includes(@away, day)
+  (@free.is_empty() or includes(@free, day)) and not @is_away(day)
 }
 
 pub fn Job.gap(self) -> Int { (@waited else 0) + 1 + @slack }
