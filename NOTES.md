@@ -5,6 +5,9 @@
 - **Should a break be covered in part?** If no family is free on one of its days, the whole break
   is flagged as uncovered. Otherwise a family would be left holding the hamster, with the school
   shut and nobody to hand it to.
+- **Should a family be passed over if it's away on the day to collect or return?** It isn't, even if
+  another is free throughout, since a friend may make the trip for it. The teacher gets a warning,
+  and the exit code is still 0. To have someone else chosen, list the closed days as `away` too.
 - **Can a family hand over on the morning of a day that it isn't free?** It's taken that it can. A
   shared break changes hands on the first such day, so a family that leaves the night before has to
   list one more day as `away`.
@@ -19,7 +22,7 @@
 
 1. No job ever waits longer than its allowed gap.
 2. Every day has a named adult, or is flagged as uncovered.
-3. No family is given the hamster on a day when it isn't free.
+3. No family is given a closed day on which it isn't free.
 4. No child is given a job that they've been excused from.
 5. Each pack holds enough portions for the whole stay, plus the reserve.
 6. A big cleaning is only left to a host when no school day could take it.
@@ -38,7 +41,8 @@
   fewest days, then the one who offered the fewest, and then by the order of the list.
 - If no host can take a whole break, several share it. They hand over in the morning, and the new
   host does that day's jobs. Each has a pack of their own, with its own reserve.
-- A host only has to be free on the closed days, and not on the school days at either end.
+- A host only has to be free on the closed days. A school day at either end gets a warning if it's
+  listed as `away`, but not if it's just left out of `free`.
 - Each job's spares are the reserve divided by its gap, rounded up, even if it isn't due in the stay.
 - An uncovered break still gets a letter and a pack, with a blank for the name.
 - A chart runs from Monday to Sunday. A week with no school has none, and a job that isn't due in a

@@ -49,10 +49,16 @@ pub spec fn covers_all_it_can(families: [Family], keepers: [Keeper]) -> Bool {
   }
 }
 
+pub fn Family.is_away(self, day: Int) -> Bool {
+  claim result == any span in @away { span.first <= day <= span.last }
+
+  @away.any(span => span.has(day))
+}
+
 pub fn Family.is_free(self, day: Int) -> Bool {
   claim result == has_offered(self, day)
 
-  (@free.is_empty() or @free.any(span => span.has(day))) and not @away.any(span => span.has(day))
+  (@free.is_empty() or @free.any(span => span.has(day))) and not @is_away(day)
 }
 
 // Returns the days of a break on which no family is free.

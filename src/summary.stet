@@ -2,6 +2,7 @@
 
 import unicode
 import ./calendar { Span }
+import ./handovers
 import ./hosting
 import ./plan { Plan }
 import ./stays { Stay }
@@ -41,10 +42,33 @@ fn uncovered_warning(plan: Plan, stay: Stay) -> Text {
   "UNCOVERED: {calendar.describe(stay.days)}. No host is free {when}."
 }
 
+// A host is chosen by the closed days alone, so they may be away on a school day at either end.
+fn away_warnings(plan: Plan, stay: Stay) -> List<Text> {
+  proved require plan.stays.has(stay)
+
+  host = stay.host else return []
+  family = plan.class.families[host]
+  trips = [
+    (handovers.collection(plan, stay), "collect {plan.class.pet} from school"),
+    (handovers.handing_back(plan, stay), "return {plan.class.pet} to school"),
+  ]
+
+  var found = List<Text>()
+  for (trip, errand) in trips {
+    if trip.family is none and family.is_away(trip.day) {
+      date = plan.class.calendar.short_date(trip.day)
+      found.push("{family.name} is away on {date}, but is asked to {errand} that day.")
+    }
+  }
+
+  found
+}
+
 // Returns a sentence for each thing that the teacher has to act on.
 pub fn warnings(plan: Plan) -> List<Text> {
   var found =
     plan.stays.filter(stay => stay.host is none).map(stay => uncovered_warning(plan, stay))
+  for stay in plan.stays { found.append(away_warnings(plan, stay)) }
   for at, job in plan.class.jobs {
     if plan.turns.any(turn => turn.chore.job == at and turn.child is none) {
       found.push("No child may do \"{job.name}\", so it goes to {plan.class.teacher}.")
