@@ -74,6 +74,12 @@ test "a portion with more of its amount in the unit isn't added up short" {
   expect words.contains("| 5 × {printed} | 3 | 2 | 5 × {printed} |")
 }
 
+test "a portion that gives a size, or has more after its measure, isn't added up" {
+  portion = each("1 inch cube", "5 cm square", "1 and half", "10 g daily")
+  words = letter(example.replace("hamster mix, 10 g", "hamster mix, {portion}"), 0)
+  expect words.contains("| 5 × {portion} | 3 | 2 | 5 × {portion} |")
+}
+
 test "a unit of two words is added up" {
   words = letter(example.replace("hamster mix, 10 g", "hamster mix, 1.5 fl. oz"), 0)
   expect words.contains("| 5 × 1.5 fl. oz | 3 | 2 | 7.5 fl. oz |")
