@@ -97,6 +97,18 @@ test "parts of a unit add up exactly, and counted things have no unit" {
   expect portion_of(stick) == "1 × chew stick"
 }
 
+type Letter = u8 where 'a' <= it <= 'z'
+
+// Any word may change what the number means, in English or in another language.
+test "a unit with an unknown word in it is never added up" (spelling: List<Letter>) {
+  // No measure has zz in it.
+  word = "zz{spelling.map(letter => "{Char(letter)}").join("")}"
+  known = each("g", "cups", "fl. oz", "heaped tsp")
+  for unit in [word, "{known}{word}", "{known} {word}", "{word} {known}"] {
+    expect in_all(packed(Supply { name: "mix", amount: 2, unit }, 3)) == "3 × 2 {unit}"
+  }
+}
+
 test "a job that next falls due after the last of all dates says so" {
   class = """
     pet: Biscuit
