@@ -53,7 +53,7 @@
   host that's commented out without its indented lines is refused.
 - A portion is 0.01 to 1,000,000, with at most two decimal places. Fractions such as 1/2, and commas
   in numbers, are refused. A gap or a reserve is at most 3,652,424 days, the span of all dates.
-- "In all" adds the portions up only if their unit is one or two plain words. For any other, such as
-  `1 lb 4 oz`, it repeats the count and the portion.
+- "In all" adds the portions up only if they have no unit, or a common measure such as g, ml, cups or
+  heaped tsp. For any other, such as `1 lb 4 oz` or `1 inch cube`, it repeats the count and portion.
 - `--out` makes its folder, but not the folders above it, and doesn't follow a link. It discards
   .DS_Store and Thumbs.db along with the old pages.

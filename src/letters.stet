@@ -3,7 +3,6 @@
 
 import markup
 import time { Date }
-import unicode
 import ./calendar { short_form }
 import ./classroom { Job, Quantity, Supply }
 import ./handovers { Handover }
@@ -52,17 +51,23 @@ fn measure(amount: Quantity, unit: Str) -> Text {
 
 fn one_portion(supply: Supply) -> Text { measure(supply.amount, supply.unit) }
 
-// A longer unit may hold more of the amount, as in "1 lb 4 oz" or "1 and a half cups". Multiplying
-// just the first number would then leave the pack short.
-fn is_plain_unit(unit: Str) -> Bool {
-  unit.words().count() <= 2 and unit.chars.all(char => unicode.is_letter(char) or char is ' ' | '.')
+const measures: List<Text> = [
+  "mg", "g", "gram", "kg", "oz", "ounce", "lb", "pound", "ml", "l", "litre", "liter", "fl oz",
+  "tsp", "teaspoon", "tbsp", "tablespoon", "cup", "scoop", "handful", "drop",
+]
+
+// Whether portions can be added up by multiplying their number. With any other words, that may give
+// too little, as for "1 lb 4 oz", or too much, as for "1 inch cube".
+fn is_measure(unit: Str) -> Bool {
+  name = unit.lower_ascii().replace(".", "")
+  measures.has(name.trim_prefix("heaped ").trim_prefix("level ").trim_suffix("s"))
 }
 
 fn portions(item: Item) -> Text { "{item.portions.total()} × {one_portion(item.supply)}" }
 
 fn in_all(item: Item) -> Text {
   unit = item.supply.unit
-  if is_plain_unit(unit) { measure(item.amount(), unit) } else { portions(item) }
+  if unit.is_empty() or is_measure(unit) { measure(item.amount(), unit) } else { portions(item) }
 }
 
 fn packing_row(plan: Plan, item: Item) -> Html {

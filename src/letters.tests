@@ -80,9 +80,10 @@ test "a portion that gives a size, or has more after its measure, isn't added up
   expect words.contains("| 5 × {portion} | 3 | 2 | 5 × {portion} |")
 }
 
-test "a unit of two words is added up" {
-  words = letter(example.replace("hamster mix, 10 g", "hamster mix, 1.5 fl. oz"), 0)
-  expect words.contains("| 5 × 1.5 fl. oz | 3 | 2 | 7.5 fl. oz |")
+test "a common measure is added up, however it's written" {
+  unit = each("fl. oz", "mL", "level teaspoons", "Tbsp.")
+  words = letter(example.replace("hamster mix, 10 g", "hamster mix, 1.5 {unit}"), 0)
+  expect words.contains("| 5 × 1.5 {unit} | 3 | 2 | 7.5 {unit} |")
 }
 
 fn packed(supply: Supply, count: Int) -> Item {
