@@ -70,6 +70,11 @@ test "an excuse that would be lost is refused" {
     == "9: there's already a child called \"ADA\""
 }
 
+test "a child who is listed again with an extra space is refused" {
+  expect complaint(smallest + "child: Ben Ito\nchild: Ben  Ito\n  excused from: Feed")
+    == "9: there's already a child called \"Ben  Ito\""
+}
+
 test "a closed day that's indented by mistake is refused" {
   expect complaint(smallest + "closed: 2027-01-12\n  closed: 2027-01-13")
     == "9: \"closed:\" can't be indented under \"closed:\""
