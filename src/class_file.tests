@@ -75,6 +75,26 @@ test "a child who is listed again with an extra space is refused" {
     == "9: there's already a child called \"Ben  Ito\""
 }
 
+// What pasted text may have where a reader sees one space, and where they see nothing.
+const spaces: List<Text> = [" ", "  ", " \t", "\u{a0}", "\u{2009}", "\u{202f}", " \u{200b} "]
+const invisibles: List<Text> = ["", "\u{ad}", "\u{200b}", "\u{200d}", "\u{2060}", "\u{feff}"]
+
+test "names that look alike on a page are one name, wherever they're used" {
+  for space in spaces {
+    for invisible in invisibles {
+      name = "{invisible}ZO{invisible}E\u{301}{space}Ito{invisible}"
+      for (key, details) in [("child", ""), ("host", ""), ("job", "  gap: 1 day\n")] {
+        first = "{smallest}{key}: Zoé Ito\n{details}"
+        expect complaint("{first}{key}: {name}\n{details}").contains("there's already a {key}")
+        expect complaint("{first}{key}: Zoe Ito\n{details}") == "none"
+      }
+
+      excused = "{smallest}job: Zoé Ito\n  gap: 1 day\nchild: Ada\n  excused from: {name}"
+      expect parse(excused).children[0].excused_from == [1]
+    }
+  }
+}
+
 test "a closed day that's indented by mistake is refused" {
   expect complaint(smallest + "closed: 2027-01-12\n  closed: 2027-01-13")
     == "9: \"closed:\" can't be indented under \"closed:\""
