@@ -48,7 +48,8 @@
 - A chart runs from Monday to Sunday. A week with no school has none, and a job that isn't due in a
   week has no row. Charts show no excuses or contact details.
 - An unknown key, an excuse for an unknown job, and two jobs, children or hosts with one name are
-  refused. Capitals don't count. Dates that miss the plan altogether only get a warning.
+  refused. Capitals, extra spaces and invisible characters don't count.
+- Dates that miss the plan altogether only get a warning, which is on the screen and on no page.
 - A comment starts with a # at the start of a line, or with a space on each side. A job, child or
   host that's commented out without its indented lines is refused.
 - A portion is 0.01 to 1,000,000, with at most two decimal places. Fractions such as 1/2, and commas

@@ -85,15 +85,21 @@ fn read_job(name: Str, details: Section, start: Date) -> Job {
   }
 }
 
+// Names are compared as a reader would, who can't see extra spaces or invisible characters.
+fn as_seen(name: Str) -> Text {
+  visible = unicode.split_where(name, unicode.is_default_ignorable).join("")
+  unicode.name_key(unicode.words(visible).join(" "))
+}
+
 fn read_child(name: Str, details: Section, jobs: [Job]) -> Child {
   details.allow(["excused from"])
   var excused_from = List<Size>()
   for line in details.lines {
-    key = unicode.name_key(line.value)
+    key = as_seen(line.value)
     if key == "all jobs" {
       for job in 0..jobs.size { excused_from.push(job) }
     } else {
-      job = jobs.find_where(job => unicode.name_key(job.name) == key) else fail line.mistake(
+      job = jobs.find_where(job => as_seen(job.name) == key) else fail line.mistake(
         "there's no job called \"{line.value}\". Name one job on each line, or write \"all jobs\""
       )
       excused_from.push(job)
@@ -118,7 +124,7 @@ fn with_distinct_names(top: Section, key: Str) -> List<Line> {
   lines = top.all(key)
   var names = Set<Text>()
   for line in lines {
-    if not names.add(unicode.name_key(line.value)) {
+    if not names.add(as_seen(line.value)) {
       fail line.mistake("there's already a {key} called \"{line.value}\"")
     }
   }
