@@ -14,6 +14,10 @@ test "comments, Windows line ends and a byte-order mark are skipped" {
   expect outline.indented.is_empty()
 }
 
+test "a line after a comment isn't lost with it when a line separator parts them" {
+  expect read("pet: A\n# Half term\u{2028}closed: 2027-02-15") fails Mistake { line: 2, .. }
+}
+
 test "a line that can't be read is named" {
   expect read("pet: A\nteacher") fails Mistake { line: 2, .. }
   expect read("pet:  ") fails Mistake { line: 1, message: "there's nothing after \"pet:\"" }
