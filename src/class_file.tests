@@ -143,6 +143,15 @@ test "commenting a line out never changes another entry" (sketch: Sketch, style:
   }
 }
 
+test "no kind of line break loses a line of the example" {
+  line_break = each("\r\n", "\r", "\u{b}", "\u{c}", "\u{85}", "\u{2028}", "\u{2029}")
+  lines = example.lines()
+  for at in 1..lines.size {
+    class = accepted("{lines[..at].join("\n")}{line_break}{lines[at..].join("\n")}")
+    expect class == parse(example) or (class is none and line_break != "\r\n")
+  }
+}
+
 test "the plan's ends are checked" {
   expect complaint(smallest + "closed: 2027-01-11") == "3: the first day has to be a school day"
   expect complaint(smallest + "closed: 2027-01-18")
