@@ -52,6 +52,7 @@
 - Dates that miss the plan altogether only get a warning, which is on the screen and on no page.
 - A comment starts with a # at the start of a line, or with a space on each side. A job, child or
   host that's commented out without its indented lines is refused.
+- Lines end with LF or CR LF. Any other line break within a line is refused, even in a comment.
 - A portion is 0.01 to 1,000,000, with at most two decimal places. Fractions such as 1/2, and commas
   in numbers, are refused. A gap or a reserve is at most 3,652,424 days, the span of all dates.
 - "In all" adds the portions up only if they have no unit, or a common measure such as g, ml, cups or

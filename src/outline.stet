@@ -24,6 +24,11 @@ fn without_comment(text: Str) -> Str {
   if text.starts_with("#") { "" } else { text.cut_text(" # ").0 }
 }
 
+// Only some editors start a new line at these, so there's no telling where a comment would end.
+fn is_unusual_line_break(char: Char) -> Bool {
+  char is '\r' | '\u{b}' | '\u{c}' | '\u{85}' | '\u{2028}' | '\u{2029}'
+}
+
 fn read_line(number: Int, text: Str) -> Line {
   if text.chars.any(char => char.is_unsafe_to_print()) {
     fail Mistake { line: number, message: "there's a control character in this line" }
@@ -48,6 +53,13 @@ pub fn read(text: Str) -> Outline {
   var lines = List<Line>(), indented = Map<Int, List<Line>>(), commented_out = List<Line>()
   for index, written in text.trim_prefix("\u{feff}").replace("\t", " ").lines() {
     trimmed = unicode.trim(written)
+    if trimmed.chars.any(is_unusual_line_break) {
+      fail Mistake {
+        line: index + 1,
+        message: "there's an unusual line break in this line. Delete it, and press Enter instead",
+      }
+    }
+
     content = without_comment(trimmed)
     if content.is_empty() {
       if read_comment(index + 1, trimmed) is some(comment) { commented_out.push(comment) }
