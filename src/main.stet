@@ -113,6 +113,9 @@ fn run(command: Command) -> Outcome {
     }
   }
 
+  // Files are only changed by way of the check for the teacher's own.
+  claim never uses files except [io.read_text, folder.save]
+
   match command {
     :example => {
       print(class_file.example)
