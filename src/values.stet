@@ -70,7 +70,9 @@ pub fn weekdays(line: Line) -> List<Weekday> {
 
 // Reads one portion, such as "hamster mix, 10 g" or "chew stick, 1".
 pub fn supply(line: Line) -> Supply {
-  mistake = line.mistake("expected a supply and one portion of it, such as \"hamster mix, 7.5 g\"")
+  mistake = line.mistake(
+    "expected a supply and one portion of it, such as \"hamster mix, 7.5 g\". The number can have two decimal places, and no commas"
+  )
 
   // Cutting at the first comma refuses "mix, 1,500 g", which the last would misread. In
   // "mix 1,500 g", even the first is part of the number.
