@@ -17,6 +17,10 @@
   that the hamster leaves, and on the day that it comes back.
 - **Should a change in mid-term keep the letters that were already sent?** It doesn't: each run
   plans afresh, and may move hosts and turns. To keep a host, narrow their `free` and `away` dates.
+- **Should a child with few jobs to choose from get first call on them?** They don't, when turns are
+  level. So in a short plan, a child who may only do a rare job can get no turn at all.
+- **Should `#` start a comment without a space after it?** It doesn't, so that `Room #4` is kept.
+  But `child: Ben #allergic to hay` then puts the note on the wall chart.
 
 ## Rules that must always hold
 
@@ -43,7 +47,8 @@
   host does that day's jobs. Each has a pack of their own, with its own reserve.
 - A host only has to be free on the closed days. A school day at either end gets a warning if it's
   listed as `away`, but not if it's just left out of `free`.
-- Each job's spares are the reserve divided by its gap, rounded up, even if it isn't due in the stay.
+- Each job's spares are the reserve divided by its gap, rounded up, even if it isn't due in the
+  stay.
 - An uncovered break still gets a letter and a pack, with a blank for the name.
 - A chart runs from Monday to Sunday. A week with no school has none, and a job that isn't due in a
   week has no row. Charts show no excuses or contact details.
@@ -55,7 +60,8 @@
 - Lines end with LF or CR LF. Any other line break within a line is refused, even in a comment.
 - A portion is 0.01 to 1,000,000, with at most two decimal places. Fractions such as 1/2, and commas
   in numbers, are refused. A gap or a reserve is at most 3,652,424 days, the span of all dates.
-- "In all" adds the portions up only if they have no unit, or a common measure such as g, ml, cups or
-  heaped tsp. For any other, such as `1 lb 4 oz` or `1 inch cube`, it repeats the count and portion.
+- "In all" adds the portions up only if they have no unit, or a common measure such as g, ml, cups
+  or heaped tsp. For any other, such as `1 lb 4 oz` or `1 inch cube`, it repeats the count and
+  portion.
 - `--out` makes its folder, but not the folders above it, and doesn't follow a link. It discards
   .DS_Store and Thumbs.db along with the old pages.

@@ -19,11 +19,13 @@ to see and print the pages:
 | charts.html | the wall | a sheet for each school week, with a picture for each job and a name for each turn |
 | letter-DATE.html | a host | when to collect and return, the jobs due each day, and the portions to pack |
 
-Each run replaces the whole folder, so no old letter is left in it. A folder that holds other files
-is refused.
+Each run replaces the whole folder, so no old letter is left in it, and any changes that you made to
+a page are lost. A folder that holds other files is refused. A change to the class file can move
+other hosts and turns too, so check the new plan against any letters that you've sent.
 
 The exit code is 0 if every day has an adult, 1 if the plan was made but some days are UNCOVERED,
-2 for a mistake in the command or the class file, and 3 if the output couldn't be written.
+2 for a mistake in the command or the class file, and 3 if the output couldn't be written. A plan
+that exits with 0 can still have warnings, such as for a host who is away on the day to collect.
 
 ## The class file
 
@@ -47,6 +49,9 @@ The exit code is 0 if every day has an adult, 1 if the plan was made but some da
     host: Priya Patel
       away: 2027-02-27 to 2027-02-28
     host: Tom Okafor
+
+A comment at the end of a line needs a space on each side of its #. Otherwise it's part of the
+value, and is printed with it.
 
 Keys in bold are required, and those marked + can be repeated.
 
@@ -86,16 +91,18 @@ that the pages are written from. Within that, these hold for every class:
   school has been closed for the job's whole gap.
 - **Adults.** The teacher has the school days. Every other day has a host who offered that day, or
   is marked as uncovered. A day is only uncovered if no host is free on some day of the same break,
-  and no break is covered in part.
+  and no break is covered in part. A host may still be asked to collect, hand over or return the
+  hamster on a day that they didn't offer.
 - **Turns.** Each job that's due in class and isn't for adults has exactly one turn, and there are
   no others. It never goes to an excused child, and only goes to no child if all are excused. The
   charts look up that same child. No child gets two turns more than one who could have taken each of
-  their turns.
+  their turns. Children with different excuses can be further apart.
 - **Stays.** Every closed day is in exactly one stay, and the stays are in order. Each has a letter
   among the pages to save, and no two pages have the same file name.
 - **Handovers.** A host collects at school on the school day just before the stay, or from the
   previous host on its first day. They give the hamster up on the day after its last, at school if
-  that's open, or else to that day's host. Two hosts who meet are given the same day, and each other.
+  that's open, or else to that day's host. Two hosts who meet are given the same day, and each
+  other.
 - **Packs.** A pack has a line for each supply of each job, and the letter's list only leaves out
   those with no portions. The total has a portion for every time that the job is due in the stay,
   and then lasts through the reserve. The amount that's worked out for "In all" is exactly that many
@@ -103,8 +110,10 @@ that the pages are written from. Within that, these hold for every class:
 - **If the stay runs over.** The date is one gap after the job is last done, up to the end of the
   stay, and is always after the stay.
 - **Finishing.** Making the plan always ends, and can't crash unless memory runs out. A run that
-  prints its plan ends as "uncovered" just if a day is. Turning that into exit code 1 is only tested.
-- **Saving.** A folder is only replaced after it has passed the check for the teacher's own files.
+  prints its plan ends as "uncovered" just if a day is. Turning that into exit code 1 is only
+  tested.
+- **Saving.** A folder is only replaced after it has passed the check for the teacher's own files,
+  and the command changes files in no other way.
 
 ## What's only tested
 
@@ -113,13 +122,16 @@ that the pages are written from. Within that, these hold for every class:
   `free` and `away` dates, jobs for adults and portions of any size. They check the rules above from
   the words on the pages alone, and that the command saves those pages. Another does so for 256 ways
   in which families could split a long weekend.
-- The choice among children or hosts who could equally go next, and which school day a big cleaning
-  moves to.
+- Which of the free hosts gets a break, and so that hosts take turns and the hamster moves as seldom
+  as it can.
+- Which child goes next among those with equally few turns.
+- Which school day a big cleaning moves to, and that it isn't done needlessly often.
 - Which units are added up under "In all".
-- That the check on a folder finds the teacher's own files, and that a crash, a full disk or a second
-  run leaves the old pages or the new ones.
+- That the check on a folder finds the teacher's own files, and that a crash, a full disk or a
+  second run leaves the old pages or the new ones.
 
 That reading the file and writing the pages can't crash isn't proved. Their lookups and sums are
 checked at run time, so a slip there would stop the program with a message.
 
-How a browser lays the pages out isn't tested, so look at the print preview.
+How a browser lays the pages out isn't tested, so look at the print preview. A week with many jobs
+may not fit on one sheet.
