@@ -78,6 +78,87 @@ test "the teacher is warned if a host is away when they're to collect or return"
   })
 }
 
+// A class with one job and a child called Amara. `rest` starts on line 11.
+fn small_class(first_day: Str, last_day: Str, rest: Str) -> Text {
+  """
+    pet: Biscuit
+    teacher: Ms Rivera
+    first day: {first_day}
+    last day: {last_day}
+    reserve: 2 days
+    school days: Mon, Tue, Wed, Thu, Fri
+    job: Feed
+      gap: 1 day
+      uses: hamster mix, 10 g
+    child: Amara
+    {rest}
+
+    """
+}
+
+fn half_term(hosts: Str) -> Text {
+  small_class("2027-02-12", "2027-02-22", "child: Ben\nclosed: 2027-02-15 to 2027-02-19\n{hosts}")
+}
+
+// What's printed when Priya Patel has the first five days of half term.
+fn shared_half_term(next_host: Str, warnings: Str = "") -> CommandResult {
+  CommandResult {
+    stdout: """
+      Care plan for Biscuit, Fri 12 Feb 2027 to Mon 22 Feb 2027
+
+      Out of class                        Days  Host
+      Sat 13 Feb 2027 to Wed 17 Feb 2027     5  Priya Patel
+      Thu 18 Feb 2027 to Sun 21 Feb 2027     4  {next_host}
+
+      {warnings}Ms Rivera has the school days. Nothing is arranged after Mon 22 Feb 2027.
+
+      """,
+  }
+}
+
+fn saved_page(name: Str) -> Text {
+  read_file("pages/{name}") else panic("the page wasn't saved")
+}
+
+test "families who share a break meet on the evening before the first is away" with scenarios {
+  hosts = """
+    host: Priya Patel
+      away: 2027-02-18 to 2027-02-28
+    host: Tom Okafor
+      free: 2027-02-17 to 2027-02-21
+    """
+  with_class(half_term(hosts), () => {
+    expect run_command("plan class.txt --out pages") == shared_half_term("Tom Okafor")
+    expect saved_page("letter-2027-02-13.html")
+      .contains("Hand over on Wednesday 17 February 2027</b>, in the evening, to Tom Okafor.")
+    expect saved_page("letter-2027-02-18.html")
+      .contains("Collect on Wednesday 17 February 2027</b>, in the evening, from Priya Patel.")
+  })
+}
+
+test "if the next family is away that evening, they meet in the morning" with scenarios {
+  hosts = """
+    host: Priya Patel
+      away: 2027-02-12, 2027-02-18 to 2027-02-28
+    host: Tom Okafor
+      away: 2027-02-13 to 2027-02-17, 2027-02-22
+    """
+  warnings = """
+    Priya Patel is away on Fri 12 Feb 2027, but is asked to collect Biscuit from school that day.
+    Priya Patel is away on Thu 18 Feb 2027, but is asked to hand Biscuit over to Tom Okafor that day.
+    Tom Okafor is away on Mon 22 Feb 2027, but is asked to return Biscuit to school that day.
+
+    """
+  with_class(half_term(hosts), () => {
+    expect run_command("plan class.txt --out pages") == shared_half_term("Tom Okafor", warnings)
+    expect warnings.lines().all(warning => saved_page("index.html").contains(warning))
+    expect saved_page("letter-2027-02-13.html")
+      .contains("Hand over on Thursday 18 February 2027</b>, in the morning, to Tom Okafor.")
+    expect saved_page("letter-2027-02-18.html")
+      .contains("Collect on Thursday 18 February 2027</b>, in the morning, from Priya Patel.")
+  })
+}
+
 test "a holiday in the wrong year gets a warning" with scenarios {
   with_class(class_file.example.replace("2027-01-18", "2026-01-18"), () => {
     result = run_command("plan class.txt")
