@@ -237,22 +237,30 @@ fn check_teachers_lists(paper: Paper, diary: [Entry], stays: [Span]) {
   }
 }
 
-// The teacher is warned just when a letter sends its host to school on a day when they're away.
-fn check_trips_to_school(paper: Paper) {
+// Puts a line of a letter that sends its host somewhere in the words of a warning.
+fn errand_in(line: Str) -> Text {
+  match line.words().list() {
+    ["Collect", "on", _, _, _, _, "from", "school", ..] => "collect Nibbles from school"
+    ["Return", "on", _, _, _, _, "to", "school", ..] => "return Nibbles to school"
+    ["Hand", "over", "on", _, _, _, _, "in", "the", _, "to", next, ..] =>
+      "hand Nibbles over to {next}"
+    else => panic("there's no warning for a host who is away for this: {line}")
+  }
+}
+
+// The teacher is warned just when a letter sends its host anywhere on a day when they're away.
+fn check_trips(paper: Paper) {
   sketch = paper.sketch
   var expected = List<Text>()
-  for letter in paper.post {
-    for at, host in sketch.hosts {
-      if not letter.contains("Dear Host{at},") { continue }
-      for day in 0..=sketch.last_day() {
-        if not host.is_away(day) { continue }
-        opening = "Host{at} is away on {sketch.short_date(day)}, but is asked to"
-        if letter.contains("Collect on {sketch.long_date(day)}, from school") {
-          expected.push("{opening} collect Nibbles from school that day.")
-        }
-
-        if letter.contains("Return on {sketch.long_date(day)}, to school") {
-          expected.push("{opening} return Nibbles to school that day.")
+  for day in 0..=sketch.last_day() {
+    when = " on {sketch.long_date(day)},"
+    for letter in paper.post {
+      for at, host in sketch.hosts {
+        if not host.is_away(day) or not letter.contains("Dear Host{at},") { continue }
+        for line in letter.lines().filter(line => line.contains(when)) {
+          expected.push(
+            "Host{at} is away on {sketch.short_date(day)}, but is asked to {errand_in(line)} that day."
+          )
         }
       }
     }
@@ -287,7 +295,7 @@ fn check(sketch: Sketch) {
   check_turns(sketch, diary)
   check_turn_table(paper, diary)
   check_closed_days_on_charts(paper, diary)
-  check_trips_to_school(paper)
+  check_trips(paper)
 
   stays = stays_in(diary)
   check_teachers_lists(paper, diary, stays)
@@ -311,26 +319,42 @@ fn days_in(pattern: Int) -> List<Days> {
     .map(day => Days { first: day, more: 0 })
 }
 
-// Generated classes seldom have a handover.
-test "the pages keep the rules, however three families split a long weekend" {
+fn long_weekend(hosts: List<Host>) -> Sketch {
   uses: List<Portion> = [Portion { hundredths: 750, unit: :grams }]
   daily = Job { waited: none, slack: 0, is_big: false, is_for_adults: false, uses }
+  Sketch {
+    start: 0,
+    shorter_by: 20,
+    week: none,
+    closed: [Days { first: 3, more: 3 }],
+    reserve: 2,
+    jobs: [daily, Job { ..daily, slack: 1 }, Job { ..daily, slack: 2, is_big: true }],
+    is_excused: [],
+    hosts,
+  }
+}
+
+// Generated classes seldom have a handover.
+test "the pages keep the rules, however three families split a long weekend" {
   for free in 0..16 {
     for away in 0..16 {
-      check(Sketch {
-        start: 0,
-        shorter_by: 20,
-        week: none,
-        closed: [Days { first: 3, more: 3 }],
-        reserve: 2,
-        jobs: [daily, Job { ..daily, slack: 1 }, Job { ..daily, slack: 2, is_big: true }],
-        is_excused: [],
-        hosts: [
-          Host { free: days_in(free), away: [] },
-          Host { free: [], away: days_in(away) },
-          Host { free: [Days { first: 5, more: 0 }], away: [] },
-        ],
-      })
+      check(long_weekend([
+        Host { free: days_in(free), away: [] },
+        Host { free: [], away: days_in(away) },
+        Host { free: [Days { first: 5, more: 0 }], away: [] },
+      ]))
+    }
+  }
+}
+
+test "the pages keep the rules, whenever two families are away in a long weekend" {
+  for first in 0..16 {
+    for second in 0..16 {
+      check(long_weekend([
+        Host { free: [], away: days_in(first) },
+        Host { free: [], away: days_in(second) },
+        Host { free: days_in(0b0110), away: [Days { first: 4, more: 0 }] },
+      ]))
     }
   }
 }

@@ -46,6 +46,13 @@ fn uncovered_warning(plan: Plan, stay: Stay) -> Text {
 fn away_warnings(plan: Plan, stay: Stay) -> List<Text> {
   proved require plan.stays.has(stay)
 
+  // Each trip on a day when the host is away gets a warning, wherever it's to.
+  claim if stay.host is some(host) {
+    result.size
+      == [handovers.collection(plan, stay), handovers.handing_back(plan, stay)]
+        .count(trip => plan.class.families[host].is_away(trip.day))
+  }
+
   host = stay.host else return []
   family = plan.class.families[host]
   trips = [
