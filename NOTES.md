@@ -8,9 +8,6 @@
 - **Should a family be passed over if it's away on the day to collect or return?** It isn't, even if
   another is free throughout, since a friend may make the trip for it. The teacher gets a warning,
   and the exit code is still 0. To have someone else chosen, list the closed days as `away` too.
-- **Can a family hand over on the morning of a day that it isn't free?** It's taken that it can. A
-  shared break changes hands on the first such day, so a family that leaves the night before has to
-  list one more day as `away`.
 - **What is the reserve counted in?** It's taken to be days: a pack has to last if the hamster comes
   back that many days late.
 - **Which days does a host look after?** Only the closed ones. The class does the jobs on the day
@@ -26,11 +23,13 @@
 
 1. No job ever waits longer than its allowed gap.
 2. Every day has a named adult, or is flagged as uncovered.
-3. No family is given a closed day on which it isn't free.
+3. No family is given a closed day that it didn't offer. None is asked to collect, hand over or
+   return the hamster on a day that it's `away`, unless the teacher is warned of that very trip.
 4. No child is given a job that they've been excused from.
 5. Each pack holds enough portions for the whole stay, plus the reserve.
 6. A big cleaning is only left to a host when no school day could take it.
 7. Children who can do the same jobs get the same number of turns, give or take one.
+8. Two families who meet are told the same day and time.
 
 ## Other rules
 
@@ -43,10 +42,13 @@
 - A job that no child may do goes to the teacher, with a warning.
 - A break goes to the host who can keep the hamster longest. Ties go to the one who has hosted the
   fewest days, then the one who offered the fewest, and then by the order of the list.
-- If no host can take a whole break, several share it. They hand over in the morning, and the new
-  host does that day's jobs. Each has a pack of their own, with its own reserve.
-- A host only has to be free on the closed days. A school day at either end gets a warning if it's
-  listed as `away`, but not if it's just left out of `free`.
+- If no host can take a whole break, several share it. Each does the jobs of their own days, and has
+  a pack of their own, with its own reserve.
+- Two families meet on the evening of the first one's last day, or the next morning if the second is
+  `away` on that day.
+- A host only has to be free on the days of their stay. A trip on the day before or after gets a
+  warning if that day is listed as `away`, but not if it's just left out of `free`. These warnings
+  are in date order, on the screen and on the teacher's page, and don't change the exit code.
 - Each job's spares are the reserve divided by its gap, rounded up, even if it isn't due in the
   stay.
 - An uncovered break still gets a letter and a pack, with a blank for the name.

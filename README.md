@@ -91,18 +91,20 @@ that the pages are written from. Within that, these hold for every class:
   school has been closed for the job's whole gap.
 - **Adults.** The teacher has the school days. Every other day has a host who offered that day, or
   is marked as uncovered. A day is only uncovered if no host is free on some day of the same break,
-  and no break is covered in part. A host may still be asked to collect, hand over or return the
-  hamster on a day that they didn't offer.
+  and no break is covered in part.
 - **Turns.** Each job that's due in class and isn't for adults has exactly one turn, and there are
   no others. It never goes to an excused child, and only goes to no child if all are excused. The
   charts look up that same child. No child gets two turns more than one who could have taken each of
   their turns. Children with different excuses can be further apart.
 - **Stays.** Every closed day is in exactly one stay, and the stays are in order. Each has a letter
   among the pages to save, and no two pages have the same file name.
-- **Handovers.** A host collects at school on the school day just before the stay, or from the
-  previous host on its first day. They give the hamster up on the day after its last, at school if
-  that's open, or else to that day's host. Two hosts who meet are given the same day, and each
-  other.
+- **Handovers.** A host collects at school on the school day just before the stay, and returns there
+  on the school day just after it, unless another host has that day. Two hosts meet on the evening
+  of the first one's last day, or the next morning just if the second is away on that day. They're
+  given the same day and time, and each other. Nobody collects from another host on a day when
+  they're away.
+- **Away days.** A stay has as many warnings as it has trips on days when its host is away. What
+  they say, and that they're shown, is only tested.
 - **Packs.** A pack has a line for each supply of each job, and the letter's list only leaves out
   those with no portions. The total has a portion for every time that the job is due in the stay,
   and then lasts through the reserve. The amount that's worked out for "In all" is exactly that many
@@ -120,7 +122,7 @@ that the pages are written from. Within that, these hold for every class:
 - Reading the class file, and turning the plan into words: names, written dates and amounts, table
   cells and warnings. Tests make up classes that start on any weekday, with other school weeks,
   `free` and `away` dates, jobs for adults and portions of any size. They check the rules above from
-  the words on the pages alone, and that the command saves those pages. Another does so for 256 ways
+  the words on the pages alone, and that the command saves those pages. Others do so for 512 ways
   in which families could split a long weekend.
 - Which of the free hosts gets a break, and so that hosts take turns and the hamster moves as seldom
   as it can.

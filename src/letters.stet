@@ -19,7 +19,7 @@ fn collection(plan: Plan, handover: Handover) -> Html {
   date = plan.class.calendar.long_date(handover.day)
   match handover.family {
     none => "<b>Collect on {date}</b>, from school at the end of the day."
-    some(family) => "<b>Collect on {date}</b>, in the morning, from {name_and_contact(plan.class.families[family])}."
+    some(family) => "<b>Collect on {date}</b>, in the {handover.time.name}, from {name_and_contact(plan.class.families[family])}."
   }
 }
 
@@ -27,7 +27,7 @@ fn handing_back(plan: Plan, handover: Handover) -> Html {
   date = plan.class.calendar.long_date(handover.day)
   match handover.family {
     none => "<b>Return on {date}</b>, to school in the morning, with any portions that are left."
-    some(family) => "<b>Hand over on {date}</b>, in the morning, to {name_and_contact(plan.class.families[family])}. Pass on the equipment, and the packs for the rest of the break."
+    some(family) => "<b>Hand over on {date}</b>, in the {handover.time.name}, to {name_and_contact(plan.class.families[family])}. Pass on the equipment, and the packs for the rest of the break."
   }
 }
 

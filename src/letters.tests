@@ -46,11 +46,11 @@ test "a letter has the dates, the jobs that are due and the pack" {
     """
 }
 
-test "two hosts who share a break are told the same day for the handover" {
+test "two hosts who share a break are told the same day and time for the handover" {
   expect letter(example, 4)
-    .contains("Hand over on Thursday 18 February 2027, in the morning, to Tom Okafor (555-0122).")
+    .contains("Hand over on Wednesday 17 February 2027, in the evening, to Tom Okafor (555-0122).")
   expect letter(example, 5)
-    .contains("Collect on Thursday 18 February 2027, in the morning, from Priya Patel (555-0111).")
+    .contains("Collect on Wednesday 17 February 2027, in the evening, from Priya Patel (555-0111).")
   expect letter(example, 5).contains("Return on Monday 22 February 2027, to school")
 }
 

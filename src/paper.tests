@@ -163,19 +163,28 @@ fn stays_in(diary: [Entry]) -> List<Span> {
 
 fn with_contact(host: Str) -> Text { "{host} (555-{host.trim_prefix("Host")})" }
 
+// When two families meet, if `last` is the first one's last day.
+fn meeting(sketch: Sketch, diary: [Entry], last: Int) -> Text {
+  if sketch.host_called(diary[last + 1].adult).is_away(last) {
+    "{sketch.long_date(last + 1)}, in the morning"
+  } else {
+    "{sketch.long_date(last)}, in the evening"
+  }
+}
+
 fn check_handovers(sketch: Sketch, diary: [Entry], letter: Str, stay: Span) {
   eve = stay.first - 1
   collection = if sketch.is_open(eve) {
     "Collect on {sketch.long_date(eve)}, from school at the end of the day."
   } else {
-    "Collect on {sketch.long_date(stay.first)}, in the morning, from {with_contact(diary[eve].adult)}."
+    "Collect on {meeting(sketch, diary, eve)}, from {with_contact(diary[eve].adult)}."
   }
 
   next = stay.last + 1
   handing_back = if sketch.is_open(next) {
     "Return on {sketch.long_date(next)}, to school in the morning,"
   } else {
-    "Hand over on {sketch.long_date(next)}, in the morning, to {with_contact(diary[next].adult)}."
+    "Hand over on {meeting(sketch, diary, stay.last)}, to {with_contact(diary[next].adult)}."
   }
 
   lines = letter.lines()

@@ -51,6 +51,10 @@ pub fn Host.is_free(self, day: Int) -> Bool {
   (@free.is_empty() or includes(@free, day)) and not @is_away(day)
 }
 
+pub fn Sketch.host_called(self, name: Str) -> Host {
+  @hosts[name.trim_prefix("Host").to_int() else panic("{name} isn't a host")]
+}
+
 pub fn Job.gap(self) -> Int { (@waited else 0) + 1 + @slack }
 
 pub fn Job.last_done(self) -> Int {

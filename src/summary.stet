@@ -42,27 +42,32 @@ fn uncovered_warning(plan: Plan, stay: Stay) -> Text {
   "UNCOVERED: {calendar.describe(stay.days)}. No host is free {when}."
 }
 
-// A host is chosen by the closed days alone, so they may be away on a school day at either end.
+// A host is free on each day of the stay, but may be away on the day before it or the day after.
 fn away_warnings(plan: Plan, stay: Stay) -> List<Text> {
   proved require plan.stays.has(stay)
 
   // Each trip on a day when the host is away gets a warning, wherever it's to.
   claim if stay.host is some(host) {
-    result.size
-      == [handovers.collection(plan, stay), handovers.handing_back(plan, stay)]
-        .count(trip => plan.class.families[host].is_away(trip.day))
+    result.size == [handovers.collection(plan, stay), handovers.handing_back(plan, stay)].count(
+      trip => plan.class.families[host].is_away(trip.day)
+    )
   }
 
   host = stay.host else return []
   family = plan.class.families[host]
-  trips = [
-    (handovers.collection(plan, stay), "collect {plan.class.pet} from school"),
-    (handovers.handing_back(plan, stay), "return {plan.class.pet} to school"),
-  ]
+  pet = plan.class.pet
+  end = handovers.handing_back(plan, stay)
+  last_errand = match end.family {
+    none => "return {pet} to school"
+    some(next) => "hand {pet} over to {plan.class.families[next].name}"
+  }
+
+  // A collection from another family is never on a day when the host is away.
+  trips = [(handovers.collection(plan, stay), "collect {pet} from school"), (end, last_errand)]
 
   var found = List<Text>()
   for (trip, errand) in trips {
-    if trip.family is none and family.is_away(trip.day) {
+    if family.is_away(trip.day) {
       date = plan.class.calendar.short_date(trip.day)
       found.push("{family.name} is away on {date}, but is asked to {errand} that day.")
     }
