@@ -159,6 +159,61 @@ test "if the next family is away that evening, they meet in the morning" with sc
   })
 }
 
+// Plans the weekends of 16 and 23 January, and expects these hosts and warnings.
+fn check_weekends(hosts: Str, first: Str, second: Str, warnings: Str = "") {
+  with_class(small_class("2027-01-11", "2027-01-25", "child: Ben\n{hosts}"), () => {
+    expect run_command("plan class.txt --out pages") == CommandResult {
+      stdout: """
+        Care plan for Biscuit, Mon 11 Jan 2027 to Mon 25 Jan 2027
+
+        Out of class                        Days  Host
+        Sat 16 Jan 2027 to Sun 17 Jan 2027     2  {first}
+        Sat 23 Jan 2027 to Sun 24 Jan 2027     2  {second}
+
+        {warnings}Ms Rivera has the school days. Nothing is arranged after Mon 25 Jan 2027.
+
+        """,
+    }
+  })
+}
+
+test "a family that can collect is chosen over one that's away" with scenarios {
+  hosts = "host: Priya Patel\n  away: 2027-01-15\nhost: Tom Okafor"
+  check_weekends(hosts, "Tom Okafor", "Priya Patel")
+}
+
+test "if all who can stay longest have a clash, the one with fewest is chosen" with scenarios {
+  hosts = """
+    host: Priya Patel
+      away: 2027-01-15, 2027-01-18, 2027-01-25
+    host: Tom Okafor
+      away: 2027-01-18
+    host: Mei Chen
+      free: 2027-01-16
+    """
+  warning =
+    "Tom Okafor is away on Mon 18 Jan 2027, but is asked to return Biscuit to school that day.\n"
+  check_weekends(hosts, "Tom Okafor", "Tom Okafor", warning)
+}
+
+test "the rest of a break goes to a family that isn't away the evening before" with scenarios {
+  hosts = """
+    host: Priya Patel
+      away: 2027-02-18 to 2027-02-28
+    host: Tom Okafor
+      away: 2027-02-13 to 2027-02-17
+    host: Mei Chen
+      free: 2027-02-18 to 2027-02-21
+    """
+  with_class(half_term(hosts), () => {
+    expect run_command("plan class.txt --out pages") == shared_half_term("Mei Chen")
+    expect saved_page("letter-2027-02-13.html")
+      .contains("Hand over on Wednesday 17 February 2027</b>, in the evening, to Mei Chen.")
+    expect saved_page("letter-2027-02-18.html")
+      .contains("Collect on Wednesday 17 February 2027</b>, in the evening, from Priya Patel.")
+  })
+}
+
 test "a holiday in the wrong year gets a warning" with scenarios {
   with_class(class_file.example.replace("2027-01-18", "2026-01-18"), () => {
     result = run_command("plan class.txt")
