@@ -49,6 +49,24 @@ pub spec fn covers_all_it_can(families: [Family], keepers: [Keeper]) -> Bool {
   }
 }
 
+spec fn can_keep(family: Family, first: Int, last: Int) -> Bool {
+  every day in first..last + 1 { has_offered(family, day) }
+}
+
+spec fn days_away_beside(family: Family, first: Int, last: Int) -> Int {
+  (if any span in family.away { span.first <= first - 1 <= span.last } { 1 } else { 0 })
+    + (if any span in family.away { span.first <= last + 1 <= span.last } { 1 } else { 0 })
+}
+
+// No family that could keep the hamster for these days is away on fewer of the two beside them.
+pub spec fn has_fewest_clashes(families: [Family], host: Int, first: Int, last: Int) -> Bool {
+  0 <= host < families.size and every other in families {
+    if can_keep(other, first, last) {
+      days_away_beside(families[host], first, last) <= days_away_beside(other, first, last)
+    }
+  }
+}
+
 pub fn Family.is_away(self, day: Int) -> Bool {
   claim result == any span in @away { span.first <= day <= span.last }
 

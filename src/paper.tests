@@ -161,6 +161,28 @@ fn stays_in(diary: [Entry]) -> List<Span> {
   stays
 }
 
+// Each stay goes to the host who could keep the hamster longest. Ties go to the one who is away on
+// fewer of the days beside it, then who has hosted least, then who offered least, and then by
+// order.
+fn check_choice(sketch: Sketch, diary: [Entry], stay: Span) {
+  chosen = diary[stay.first].adult
+  if chosen == "UNCOVERED" { return }
+
+  closed = List.filled_by(diary.size, day => day).filter(day => not sketch.is_open(day))
+  var ranking = List<(Int, Int, Int, Int, Text)>()
+  for at, host in sketch.hosts {
+    var end = stay.first
+    while closed.has(end) and host.is_free(end) { end += 1 }
+    clashes = [stay.first - 1, end].count(day => host.is_away(day))
+    hosted = diary[..stay.first].count(entry => entry.adult == "Host{at}")
+    ranking.push((-end, clashes, hosted, closed.count(day => host.is_free(day)), "Host{at}"))
+  }
+
+  best = ranking.sorted()[0]
+  expect chosen == best.4
+  expect stay.last + 1 == -best.0
+}
+
 fn with_contact(host: Str) -> Text { "{host} (555-{host.trim_prefix("Host")})" }
 
 // When two families meet, if `last` is the first one's last day.
@@ -313,6 +335,7 @@ fn check(sketch: Sketch) {
     letter = paper.post[at]
     days = diary[stay.first..stay.last + 1]
     expect days.all(entry => entry.letter == at)
+    check_choice(sketch, diary, stay)
     check_pack(sketch, letter, days)
     check_handovers(sketch, diary, letter, stay)
     check_overrun(sketch, diary, letter, stay)

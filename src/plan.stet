@@ -37,6 +37,11 @@ pub type Plan {
   claim every stay in @stays { stays.is_whole(stay, @keepers) }
   claim every day, is_open in @class.calendar.is_open { is_open or stays.is_in_a_stay(@stays, day) }
   claim stays.is_in_order(@stays)
+  claim every stay in @stays {
+    if stay.host is some(host) {
+      hosting.has_fewest_clashes(@class.families, host, stay.days.first, stay.days.last)
+    }
+  }
 
 spec fn is_scheduled(jobs: [Job], is_open: [Bool], is_due: [List<Bool>]) -> Bool {
   is_due.size == jobs.size and every at, job in jobs {
