@@ -5,9 +5,6 @@
 - **Should a break be covered in part?** If no family is free on one of its days, the whole break
   is flagged as uncovered. Otherwise a family would be left holding the hamster, with the school
   shut and nobody to hand it to.
-- **Should a family be passed over if it's away on the day to collect or return?** It isn't, even if
-  another is free throughout, since a friend may make the trip for it. The teacher gets a warning,
-  and the exit code is still 0. To have someone else chosen, list the closed days as `away` too.
 - **What is the reserve counted in?** It's taken to be days: a pack has to last if the hamster comes
   back that many days late.
 - **Which days does a host look after?** Only the closed ones. The class does the jobs on the day
@@ -30,6 +27,8 @@
 6. A big cleaning is only left to a host when no school day could take it.
 7. Children who can do the same jobs get the same number of turns, give or take one.
 8. Two families who meet are told the same day and time.
+9. No stay goes to a family when another could keep the hamster as long, and is `away` on fewer of
+   the two days beside it.
 
 ## Other rules
 
@@ -40,15 +39,17 @@
 - A turn goes to the child with the fewest. Ties go to one with no other job that day, then one who
   has done that job least, then one who has waited longest, and then by the order of the list.
 - A job that no child may do goes to the teacher, with a warning.
-- A break goes to the host who can keep the hamster longest. Ties go to the one who has hosted the
-  fewest days, then the one who offered the fewest, and then by the order of the list.
+- A break, or each part of a shared one, goes to the host who can keep the hamster longest. Ties go
+  to the one who is `away` on fewer of the day before that stay and the day after it, then the one
+  who has hosted the fewest days, then the one who offered the fewest, and then by the order of the
+  list.
 - If no host can take a whole break, several share it. Each does the jobs of their own days, and has
   a pack of their own, with its own reserve.
 - Two families meet on the evening of the first one's last day, or the next morning if the second is
   `away` on that day.
-- A host only has to be free on the days of their stay. A trip on the day before or after gets a
-  warning if that day is listed as `away`, but not if it's just left out of `free`. These warnings
-  are in date order, on the screen and on the teacher's page, and don't change the exit code.
+- A day beside a stay is only a clash if it's listed as `away`, and not if it's just left out of
+  `free`. The warnings of trips on such days are in date order, on the screen and on the teacher's
+  page, and don't change the exit code.
 - Each job's spares are the reserve divided by its gap, rounded up, even if it isn't due in the
   stay.
 - An uncovered break still gets a letter and a pack, with a blank for the name.

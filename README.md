@@ -25,7 +25,11 @@ other hosts and turns too, so check the new plan against any letters that you've
 
 The exit code is 0 if every day has an adult, 1 if the plan was made but some days are UNCOVERED,
 2 for a mistake in the command or the class file, and 3 if the output couldn't be written. A plan
-that exits with 0 can still have warnings, such as for a host who is away on the day to collect.
+that exits with 0 can still have warnings.
+
+A family has a clash if it's `away` on the day before its stay, or on the day after. It can still be
+chosen, when nobody else can keep the hamster as long with fewer clashes. You then get a warning for
+each trip to collect, hand over or return the hamster that falls on a day when it's away.
 
 ## The class file
 
@@ -92,6 +96,8 @@ that the pages are written from. Within that, these hold for every class:
 - **Adults.** The teacher has the school days. Every other day has a host who offered that day, or
   is marked as uncovered. A day is only uncovered if no host is free on some day of the same break,
   and no break is covered in part.
+- **Clashes.** No stay goes to a family when another offered all of its days, and is away on fewer
+  of the two days beside it.
 - **Turns.** Each job that's due in class and isn't for adults has exactly one turn, and there are
   no others. It never goes to an excused child, and only goes to no child if all are excused. The
   charts look up that same child. No child gets two turns more than one who could have taken each of
@@ -124,8 +130,8 @@ that the pages are written from. Within that, these hold for every class:
   `free` and `away` dates, jobs for adults and portions of any size. They check the rules above from
   the words on the pages alone, and that the command saves those pages. Others do so for 512 ways
   in which families could split a long weekend.
-- Which of the free hosts gets a break, and so that hosts take turns and the hamster moves as seldom
-  as it can.
+- The rest of the choice among free hosts: that the one who can keep the hamster longest comes
+  first, and that hosts with equally few clashes take turns.
 - Which child goes next among those with equally few turns.
 - Which school day a big cleaning moves to, and that it isn't done needlessly often.
 - Which units are added up under "In all".

@@ -67,6 +67,25 @@ pub spec fn has_fewest_clashes(families: [Family], host: Int, first: Int, last: 
   }
 }
 
+// One keeper has the days from `first` to `last`, and neither of the days beside them.
+pub spec fn is_run(keepers: [Keeper], first: Int, last: Int) -> Bool {
+  0 <= first <= last < keepers.size
+    and every day in first..last + 1 { keepers[day] == keepers[first] }
+    and (first == 0 or keepers[first - 1] != keepers[first])
+    and (last + 1 == keepers.size or keepers[last + 1] != keepers[first])
+}
+
+// Each run of days with a host has one with the fewest clashes. The keepers start on day `start`.
+pub spec fn avoids_clashes(families: [Family], keepers: [Keeper], start: Int) -> Bool {
+  every first in 0..keepers.size {
+    every last in first..keepers.size {
+      if is_run(keepers, first, last) and keepers[first] is :host(host) {
+        has_fewest_clashes(families, host, start + first, start + last)
+      }
+    }
+  }
+}
+
 pub fn Family.is_away(self, day: Int) -> Bool {
   claim result == any span in @away { span.first <= day <= span.last }
 
@@ -92,34 +111,54 @@ pub fn days_without_offer(families: [Family], days: Span) -> List<Int> {
   found
 }
 
-// Counts the days of `days` for which the family could keep the hamster, from the first one on.
+// Returns the last of `days` up to which the family could keep the hamster, from the first one on.
 fn Family.reach(self, days: Span) -> Int {
-  for day in days.first..=days.last {
-    if not @is_free(day) { return day - days.first }
+  require 0 <= days.first and days.last < Size.largest()
+  claim days.first - 1 <= result <= days.last and can_keep(self, days.first, result)
+  claim result == days.last or not has_offered(self, result + 1)
+
+  for day in days.first..days.last + 1 {
+    if not @is_free(day) { return day - 1 }
   }
 
-  days.size()
+  days.last
+}
+
+// The lowest rank goes first. That's the family that can keep the hamster longest, so that it moves
+// as seldom as it can, and then the one that's away on fewer of the two days beside that stay.
+fn Family.rank(self, days: Span) -> (Int, Int) {
+  require 0 <= days.first and days.last < Size.largest()
+  claim result.0 == -@reach(days) and result.1 == days_away_beside(self, days.first, @reach(days))
+
+  last = @reach(days)
+  (-last, [days.first - 1, last + 1].count(day => @is_away(day)))
 }
 
 // How many closed days a family has offered in the whole plan, and how many it has been given.
 type Share { offered: Int, hosted: Int = 0 }
 
-// Chooses the family that can keep the hamster longest, so that it moves as seldom as it can. Next
-// comes the one that has hosted least, and then the one with the fewest other chances.
+// Chooses a family by its rank. Ties go to the one that has hosted least, and then the one with the
+// fewest other chances.
 fn next_host(families: [Family], shares: [Share], days: Span) -> Size {
   require shares.size == families.size
+  require 0 <= days.first and days.last < Size.largest()
   proved require has_an_offer(families, days.first)
+  claim has_fewest_clashes(families, result, days.first, families[result].reach(days))
   claim result < families.size and has_offered(families[result], days.first)
 
   var free = List<Size>()
   for at, family in families {
     invariant every found in free { found < at and has_offered(families[found], days.first) }
+    invariant every other in 0..at {
+      if has_offered(families[other], days.first) { free.has(other) }
+    }
+
     invariant free.size > 0 or not has_an_offer(families[..at], days.first)
 
     if family.is_free(days.first) { free.push(at) }
   }
 
-  free.min_by(at => (-families[at].reach(days), shares[at].hosted, shares[at].offered))
+  free.min_by(at => (families[at].rank(days), shares[at].hosted, shares[at].offered))
     else panic("a break is only covered if a family is free on each of its days")
 }
 
@@ -130,6 +169,7 @@ fn cover_break(families: [Family], edit shares: List<Share>, days: Span) -> List
   proved require every share in shares { share.hosted <= days.first }
   claim every share in shares { share.hosted <= days.last + 1 }
   claim shares.size == families.size and result.size == days.last - days.first + 1
+  claim avoids_clashes(families, result, days.first)
 
   claim if every day in days.first..days.last + 1 { has_an_offer(families, day) } {
     every at, keeper in result {
@@ -145,16 +185,21 @@ fn cover_break(families: [Family], edit shares: List<Share>, days: Span) -> List
     return List.filled(days.size(), Keeper.nobody)
   }
 
-  var keepers = List<Keeper>(), host = next_host(families, shares, days)
-  for day in days.first..days.last + 1 {
-    invariant every share in shares { share.hosted <= day }
-
-    if not families[host].is_free(day) {
-      host = next_host(families, shares, Span { first: day, last: days.last })
+  var keepers = List<Keeper>()
+  while keepers.size < days.size() {
+    invariant every share in shares { share.hosted <= days.first + keepers.size }
+    invariant avoids_clashes(families, keepers, days.first)
+    invariant if 0 < keepers.size < days.size() {
+      keepers[keepers.size - 1] is :host(previous)
+        and previous < families.size
+        and not has_offered(families[previous], days.first + keepers.size)
     }
 
-    keepers.push(:host(host))
-    shares[host].hosted += 1
+    rest = Span { first: days.first + keepers.size, last: days.last }
+    host = next_host(families, shares, rest)
+    length = families[host].reach(rest) - rest.first + 1
+    keepers.grow_by(length, :host(host))
+    shares[host].hosted += length
   }
 
   keepers
@@ -184,6 +229,7 @@ pub fn arrange(families: [Family], is_open: [Bool]) -> List<Keeper> {
   claim is_arranged(families, is_open, result)
   claim strands_no_host(result)
   claim covers_all_it_can(families, result)
+  claim avoids_clashes(families, result, 0)
 
   var keepers = List<Keeper>()
   var shares = families.map(family => Share { offered: family.closed_days_offered(is_open) })

@@ -38,6 +38,16 @@ test "families share a break that none can take alone" {
   expect arranged([away("a", 3, 4), free("b", 3, 4)], "S......S") == "SaabbaaS"
 }
 
+test "being away beside a stay counts before whose turn it is, and after its length" {
+  expect arranged([Family { name: "a" }, away("b", 6, 6)], "S..S..S") == "SaaSaaS"
+  expect arranged([free("a", 1, 1), away("b", 0, 0)], "S..S") == "SbbS"
+}
+
+test "a day beside a stay that's only left out of `free` is no clash" {
+  expect arranged([away("a", 3, 3), free("b", 1, 2)], "S..S") == "SbbS"
+  expect arranged([away("a", 3, 4), free("b", 1, 2), free("c", 3, 4)], "S....S") == "SbbccS"
+}
+
 test "one day without an offer leaves its whole break uncovered, and no other" {
   expect arranged([away("a", 5, 5)], "S..S...S..S") == "SaaS???SaaS"
   expect arranged([], "S..S") == "S??S"

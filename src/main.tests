@@ -68,7 +68,8 @@ test "a class with no children or hosts is told what's missing" with scenarios {
 
 test "the teacher is warned if a host is away when they're to collect or return" with scenarios {
   trips = "away: 2027-01-11 to 2027-01-15, 2027-01-19, 2027-02-13"
-  with_class(class_file.example.replace("away: 2027-02-13", trips), () => {
+  only_mei = class_file.example.replace("away: 2027-02-18", "away: 2027-01-16, 2027-02-18")
+  with_class(only_mei.replace("away: 2027-02-13", trips), () => {
     result = run_command("plan class.txt")
     expect result.exit_code == 0
     expect result.stdout.contains("""
