@@ -215,6 +215,41 @@ test "the rest of a break goes to a family that isn't away the evening before" w
   })
 }
 
+test "a note that isn't a comment is refused, and nothing is written" with scenarios {
+  (rest, line) = each(
+    ("child: Ben #allergic to hay\nhost: Tom Okafor", 11),
+    ("child: Ben\nhost: Tom Okafor\n  contact: 555-0122# never answers", 13),
+  )
+  with_class(small_class("2027-01-11", "2027-01-18", rest), () => {
+    expect run_command("plan class.txt --out pages") == CommandResult {
+      exit_code: 2,
+      stderr: "class.txt: line {line}: to write a comment, put a space on each side of the #. Any other # needs a digit straight after it, as in \"Room #4\"\n",
+    }
+
+    expect read_file("pages/charts.html") is none
+  })
+}
+
+test "a # is kept before a digit, and ignored in a comment" with scenarios {
+  rest = "child: Ben # allergic, see #notes\nhost: Tom Okafor #2\ncontact: Room #4"
+  with_class(small_class("2027-01-11", "2027-01-18", rest), () => {
+    expect run_command("plan class.txt --out pages") == CommandResult {
+      stdout: """
+        Care plan for Biscuit, Mon 11 Jan 2027 to Mon 18 Jan 2027
+
+        Out of class                        Days  Host
+        Sat 16 Jan 2027 to Sun 17 Jan 2027     2  Tom Okafor #2
+
+        Ms Rivera has the school days. Nothing is arranged after Mon 18 Jan 2027.
+
+        """,
+    }
+
+    expect not saved_page("charts.html").contains("allergic")
+    expect saved_page("letter-2027-01-16.html").contains("If you need help: Room #4")
+  })
+}
+
 test "a holiday in the wrong year gets a warning" with scenarios {
   with_class(class_file.example.replace("2027-01-18", "2026-01-18"), () => {
     result = run_command("plan class.txt")
