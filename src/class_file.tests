@@ -152,6 +152,73 @@ test "no kind of line break loses a line of the example" {
   }
 }
 
+// Each of these has a # that neither starts a comment nor comes before a digit.
+const stray_notes: List<Text> = [
+  " #private",
+  "#private",
+  "# private",
+  " ## private",
+  " ##4",
+  " #4 #private",
+  " #4#",
+  " #",
+  "\t#private",
+  " #\u{a0}private",
+  "\u{a0}# private",
+  " #-1",
+  " #é",
+  " #private # comment",
+]
+
+const comments: List<Text> = [
+  " # private", "\t#\tprivate", " # see #notes#", " # # ", " # 4", " # ",
+]
+
+test "a note at the end of any line is left out as a comment, or refused" {
+  class = parse(example)
+  lines = example.lines()
+  for at, line in lines {
+    if line.is_empty() { continue }
+    above = lines[..at].map(earlier => "{earlier}\n").join("")
+    below = lines[at + 1..].join("\n")
+    for comment in comments { expect accepted("{above}{line}{comment}\n{below}") == class }
+    for note in stray_notes {
+      file = "{above}{line}{note}\n{below}"
+      if line.has('#') {
+        expect accepted(file) == class
+      } else {
+        expect complaint(file).starts_with("{at + 1}: to write a comment, ")
+      }
+    }
+  }
+}
+
+table Piece | text: Str {
+  hash      | "#"
+  space     | " "
+  digit     | "4"
+  word      | "hay"
+}
+
+test "a value only keeps a # that has a digit straight after it" (pieces: List<Piece>) {
+  var kept = "Ben", is_refused = false
+  for at, piece in pieces {
+    if piece is :hash {
+      if pieces.get(at - 1) == :space and pieces.get(at + 1) == :space { break }
+      if pieces.get(at + 1) != :digit { is_refused = true }
+    }
+
+    kept.add(piece.text)
+  }
+
+  file = "{smallest}child: Ben{pieces.map(piece => piece.text).join("")}\n"
+  if is_refused {
+    expect complaint(file).starts_with("8: to write a comment, ")
+  } else {
+    expect parse(file).children[0].name == kept.trim()
+  }
+}
+
 test "the plan's ends are checked" {
   expect complaint(smallest + "closed: 2027-01-11") == "3: the first day has to be a school day"
   expect complaint(smallest + "closed: 2027-01-18")
