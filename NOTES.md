@@ -13,8 +13,6 @@
   plans afresh, and may move hosts and turns. To keep a host, narrow their `free` and `away` dates.
 - **Should a child with few jobs to choose from get first call on them?** They don't, when turns are
   level. So in a short plan, a child who may only do a rare job can get no turn at all.
-- **Should `#` start a comment without a space after it?** It doesn't, so that `Room #4` is kept.
-  But `child: Ben #allergic to hay` then puts the note on the wall chart.
 
 ## Rules that must always hold
 
@@ -58,8 +56,9 @@
 - An unknown key, an excuse for an unknown job, and two jobs, children or hosts with one name are
   refused. Capitals, extra spaces and invisible characters don't count.
 - Dates that miss the plan altogether only get a warning, which is on the screen and on no page.
-- A comment starts with a # at the start of a line, or with a space on each side. A job, child or
-  host that's commented out without its indented lines is refused.
+- A comment starts with a # at the start of a line, or with a space on each side, and may be empty.
+  Any other # in a value needs one of 0 to 9 straight after it, so one that ends a line is refused.
+- A job, child or host that's commented out without its indented lines is refused.
 - Lines end with LF or CR LF. Any other line break within a line is refused, even in a comment.
 - A portion is 0.01 to 1,000,000, with at most two decimal places. Fractions such as 1/2, and commas
   in numbers, are refused. A gap or a reserve is at most 3,652,424 days, the span of all dates.

@@ -54,8 +54,9 @@ each trip to collect, hand over or return the hamster that falls on a day when i
       away: 2027-02-27 to 2027-02-28
     host: Tom Okafor
 
-A comment at the end of a line needs a space on each side of its #. Otherwise it's part of the
-value, and is printed with it.
+A comment at the end of a line needs a space on each side of its #, and can then say anything. Any
+other # in a value is refused, unless it has a digit straight after it, as in `Room #4`. That's part
+of the value, so `child: Ben #2 allergic` is still printed on the wall chart.
 
 Keys in bold are required, and those marked + can be repeated.
 

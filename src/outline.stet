@@ -21,7 +21,12 @@ pub data Outline {
 
 // A # only starts a comment at the start of a line or between spaces, so that "Room #4" is a value.
 fn without_comment(text: Str) -> Str {
-  if text.starts_with("#") { "" } else { text.cut_text(" # ").0 }
+  if unicode.trim(text).starts_with("#") { "" } else { unicode.trim(text.cut_text(" # ").0) }
+}
+
+// A # with no digit after it was probably meant to start a comment, which may be private.
+fn has_stray_mark(value: Str) -> Bool {
+  value.split('#').list()[1..].any(after => after.get(0)?.is_digit() != true)
 }
 
 // Only some editors start a new line at these, so there's no telling where a comment would end.
@@ -38,6 +43,11 @@ fn read_line(number: Int, text: Str) -> Line {
     else fail Mistake { line: number, message: "expected a colon, as in \"pet: Biscuit\"" }
   line = Line { number, key: unicode.name_key(key), value: unicode.trim(value) }
   if line.value.is_empty() { fail line.mistake("there's nothing after \"{line.key}:\"") }
+  if has_stray_mark(line.value) {
+    fail line.mistake(
+      "to write a comment, put a space on each side of the #. Any other # needs a digit straight after it, as in \"Room #4\""
+    )
+  }
 
   line
 }
@@ -60,7 +70,7 @@ pub fn read(text: Str) -> Outline {
       }
     }
 
-    content = without_comment(trimmed)
+    content = without_comment(written)
     if content.is_empty() {
       if read_comment(index + 1, trimmed) is some(comment) { commented_out.push(comment) }
       continue
