@@ -2,17 +2,8 @@
 
 ## Open questions
 
-- **Should a break be covered in part?** If no family is free on one of its days, the whole break
-  is flagged as uncovered. Otherwise a family would be left holding the hamster, with the school
-  shut and nobody to hand it to.
-- **What is the reserve counted in?** It's taken to be days: a pack has to last if the hamster comes
-  back that many days late.
-- **Which days does a host look after?** Only the closed ones. The class does the jobs on the day
-  that the hamster leaves, and on the day that it comes back.
 - **Should a change in mid-term keep the letters that were already sent?** It doesn't: each run
   plans afresh, and may move hosts and turns. To keep a host, narrow their `free` and `away` dates.
-- **Should a child with few jobs to choose from get first call on them?** They don't, when turns are
-  level. So in a short plan, a child who may only do a rare job can get no turn at all.
 
 ## Rules that must always hold
 
@@ -36,11 +27,17 @@
   closed day.
 - A turn goes to the child with the fewest. Ties go to one with no other job that day, then one who
   has done that job least, then one who has waited longest, and then by the order of the list.
+- A child with few jobs to choose from gets no first call on them. So in a short plan, a child who
+  may only do a rare job can get no turn at all.
 - A job that no child may do goes to the teacher, with a warning.
 - A break, or each part of a shared one, goes to the host who can keep the hamster longest. Ties go
   to the one who is `away` on fewer of the day before that stay and the day after it, then the one
   who has hosted the fewest days, then the one who offered the fewest, and then by the order of the
   list.
+- A break is never covered in part. If no family is free on one of its days, all of it is flagged as
+  uncovered.
+- Hosts do only the closed days' jobs. The class does those of the school day on which the hamster
+  leaves, and of the one on which it comes back.
 - If no host can take a whole break, several share it. Each does the jobs of their own days, and has
   a pack of their own, with its own reserve.
 - Two families meet on the evening of the first one's last day, or the next morning if the second is
@@ -48,6 +45,7 @@
 - A day beside a stay is only a clash if it's listed as `away`, and not if it's just left out of
   `free`. The warnings of trips on such days are in date order, on the screen and on the teacher's
   page, and don't change the exit code.
+- The reserve is counted in days: a pack has to last if the hamster comes back that many days late.
 - Each job's spares are the reserve divided by its gap, rounded up, even if it isn't due in the
   stay.
 - An uncovered break still gets a letter and a pack, with a blank for the name.
