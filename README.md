@@ -110,8 +110,8 @@ that the pages are written from. Within that, these hold for every class:
   of the first one's last day, or the next morning just if the second is away on that day. They're
   given the same day and time, and each other. Nobody collects from another host on a day when
   they're away.
-- **Away days.** A stay has as many warnings as it has trips on days when its host is away. What
-  they say, and that they're shown, is only tested.
+- **Away days.** A stay has as many warnings as it has trips on days when its host is away, and all
+  are in the teacher's list. That each names the right trip, and is shown, is only tested.
 - **Packs.** A pack has a line for each supply of each job, and the letter's list only leaves out
   those with no portions. The total has a portion for every time that the job is due in the stay,
   and then lasts through the reserve. The amount that's worked out for "In all" is exactly that many

@@ -78,6 +78,10 @@ fn away_warnings(plan: Plan, stay: Stay) -> List<Text> {
 
 // Returns a sentence for each thing that the teacher has to act on.
 pub fn warnings(plan: Plan) -> List<Text> {
+  claim every stay in plan.stays {
+    every warning in away_warnings(plan, stay) { result.has(warning) }
+  }
+
   var found =
     plan.stays.filter(stay => stay.host is none).map(stay => uncovered_warning(plan, stay))
   for stay in plan.stays { found.append(away_warnings(plan, stay)) }
