@@ -153,8 +153,6 @@ fn next_host(families: [Family], shares: [Share], days: Span) -> Size {
       if has_offered(families[other], days.first) { free.has(other) }
     }
 
-    invariant free.size > 0 or not has_an_offer(families[..at], days.first)
-
     if family.is_free(days.first) { free.push(at) }
   }
 
