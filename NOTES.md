@@ -2,8 +2,9 @@
 
 ## Open questions
 
-- **Should a change in mid-term keep the letters that were already sent?** It doesn't: each run
-  plans afresh, and may move hosts and turns. To keep a host, narrow their `free` and `away` dates.
+- **Should `revise` take a `last done` that `plan` refuses?** It doesn't: a class file means the
+  same to both. So a new job can't be last done in mid-term, and if a shorter gap makes `last done`
+  late by the first day, that line has to go. The job still goes on from when it was last due.
 
 ## Rules that must always hold
 
@@ -17,7 +18,13 @@
 7. Children who can do the same jobs get the same number of turns, give or take one.
 8. Two families who meet are told the same day and time.
 9. No stay goes to a family when another could keep the hamster as long, and is `away` on fewer of
-   the two days beside it.
+   the two days beside it. The one exception is a break that `revise` keeps.
+10. Revising never changes a day before `--from`, a letter for such days, or a chart that ends
+    before it. From that date on, rules 1 to 9 hold. Gaps are counted across it, and a job that's
+    already late is due on it. Rule 7 is judged on the counts that the turns were shared from.
+11. A break that still works keeps its hosts. Revising again with the same file, from the same date
+    or later, changes no letter or chart.
+12. Every host's letter and every chart that a revision changed is listed, and no other.
 
 ## Other rules
 
@@ -65,3 +72,32 @@
   portion.
 - `--out` makes its folder, but not the folders above it, and doesn't follow a link. It discards
   .DS_Store and Thumbs.db along with the old pages.
+
+## Other rules for revising
+
+- Jobs, children and hosts are matched by name, compared as in a class file. Their order doesn't
+  count as a change. A day in the past keeps the names as they were spelled then.
+- A job goes on from when it was last due before `--from`, or else from `last done`. One that has
+  neither is due on that date.
+- A break still works if it was covered, its dates are unchanged, and each host is still listed,
+  offers those days and has no new clash. A clash is new unless the host was `away` on that same day
+  when the stay was last planned or kept.
+- In any other break, a tie after clashes goes to the family that had more of that stay's days in
+  the saved plan. Days hosted include the past and every kept break, even a later one. Days offered
+  are still counted over the whole plan.
+- Turns stay as saved if the children, their excuses and each day's jobs for them are unchanged on
+  every day from `--from`. So they're shared again if the last day moves past a child's job, or if
+  `--from` is before an earlier revision that changed the children. A job that no child may do isn't
+  one of theirs.
+- When turns are shared again, past turns count, but a child who is more than one behind the listed
+  child with most starts just one behind.
+- The teacher's page counts real turns, even of a child who has left, or at a job that has gone or
+  that the child is now excused from.
+- Warnings and exit code 1 concern only days from `--from`. That includes a past host's trip to
+  return the hamster on that very day, if they're still listed.
+- A job that has gone keeps its row on the chart of the week of `--from`, if it was due that week.
+- A saved letter is withdrawn if no stay has its host and dates. A letter is sent, and a chart
+  printed, if it's new or reads differently, even by a picture. A chart is taken down if its week
+  now has none. An uncovered stay's letter is never listed.
+- `revise` reads only plan.json in the saved folder, so it doesn't see changes made to a page by
+  hand. A folder from before there was a plan.json can be replaced, but not revised.
