@@ -1,10 +1,10 @@
 // Turns the teacher's file into a Classroom. example.txt shows every key.
 
 import time { Date }
-import unicode
 import ./calendar { Calendar, Span, monday_to_friday }
 import ./classroom { Classroom, Job }
 import ./hosting { Family }
+import ./names { as_seen }
 import ./outline { Line, Mistake, Outline, Section }
 import ./schedule { Gap, Rhythm }
 import ./turns { Child }
@@ -83,12 +83,6 @@ fn read_job(name: Str, details: Section, start: Date) -> Job {
     supplies: details.all("uses").map(line => values.supply(line)),
     instructions: details.values("how"),
   }
-}
-
-// Names are compared as a reader would, who can't see extra spaces or invisible characters.
-fn as_seen(name: Str) -> Text {
-  visible = unicode.split_where(name, unicode.is_default_ignorable).join("")
-  unicode.name_key(unicode.words(visible).join(" "))
 }
 
 fn read_child(name: Str, details: Section, jobs: [Job]) -> Child {

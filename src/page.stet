@@ -1,7 +1,7 @@
 // The parts that all the printed pages share. A page is one file, and needs no other to be shown.
 
 import markup
-import ./classroom { Job }
+import ./diary { Label }
 import ./pictures { Picture }
 
 const style: Html = embed "style.html"
@@ -25,6 +25,6 @@ pub fn header(title: Str, subtitle: Str) -> Html {
   "<header>{Picture.hamster.svg()}<div><h1>{title}</h1><p>{subtitle}</p></div></header>"
 }
 
-pub fn job_label(job: Job) -> Html {
+pub fn job_label(job: Label) -> Html {
   "<div class='job'>{job.picture.svg()}<span>{job.name}</span></div>"
 }

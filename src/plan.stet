@@ -2,6 +2,7 @@
 // that the program prints or writes is read from a Plan.
 
 import ./classroom { Classroom, Job, Quantity, Supply }
+import ./diary { Adult, Task }
 import ./hosting { Keeper }
 import ./packs { Portions }
 import ./schedule
@@ -173,6 +174,36 @@ pub fn Plan.helpers(self) -> Map<Chore, Size> {
   }
 
   helpers
+}
+
+fn Plan.adult(self, day: Size) -> Adult {
+  require day < @class.calendar.is_open.size
+
+  match @keepers[day] {
+    :teacher => :teacher(@class.teacher)
+    :host(host) => :host(@class.families[host].name)
+    :nobody => :nobody
+  }
+}
+
+fn Plan.tasks(self, helpers: Map<Chore, Size>, day: Size) -> List<Task> {
+  var tasks = List<Task>()
+  for at, job in @class.jobs {
+    if not @is_due[at][day] { continue }
+    child = helpers.get(Chore { day, job: at }).map(child => @class.children[child].name)
+    tasks.push(Task { job: job.name, child })
+  }
+
+  tasks
+}
+
+pub fn Plan.named_days(self) -> List<diary.Day> {
+  helpers = @helpers()
+  List.filled_by(@class.calendar.size(), day => diary.Day {
+    date: @class.calendar.date(day),
+    adult: @adult(day),
+    tasks: @tasks(helpers, day),
+  })
 }
 
 // One line of a packing list.

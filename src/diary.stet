@@ -1,0 +1,30 @@
+// A plan by names and dates. Unlike places in the teacher's lists, these still mean the same once
+// the class file has changed.
+
+import time { Date }
+import ./calendar { short_form }
+import ./pictures { Picture }
+
+pub type Adult = teacher(Text) | host(Text) | nobody
+
+// A job that's due. `child` is none if an adult does it.
+pub data Task { job: Text, child: Text? }
+
+pub data Day { date: Date, adult: Adult, tasks: List<Task> }
+
+pub data Dates { first: Date, last: Date }
+
+pub fn Dates.describe(self) -> Text {
+  if @first == @last { return short_form(@first) }
+  "{short_form(@first)} to {short_form(@last)}"
+}
+
+// A job, as it heads a row of a chart.
+pub data Label { name: Text, picture: Picture }
+
+// All that's on one week's sheet.
+pub data Chart { pet: Text, rows: List<Label>, days: List<Day> } where days.size > 0
+
+pub fn Chart.dates(self) -> Dates {
+  Dates { first: @days[0].date, last: @days[@days.size - 1].date }
+}
