@@ -28,3 +28,15 @@ pub data Chart { pet: Text, rows: List<Label>, days: List<Day> } where days.size
 pub fn Chart.dates(self) -> Dates {
   Dates { first: @days[0].date, last: @days[@days.size - 1].date }
 }
+
+// A stay's letter, as it was written. `host` is none if the stay is uncovered.
+pub data Letter {
+  dates: Dates,
+  host: Text?,
+  clashes: List<Date>,  // The days beside the stay on which its host was away.
+  page: Text,
+}
+
+pub data Diary { days: List<Day>, letters: List<Letter>, charts: List<Chart> }
+  where every at in 1..days.size { time.days_between(days[at - 1].date, days[at].date) == 1 }
+    and every at in 1..letters.size { letters[at - 1].dates.first < letters[at].dates.first }

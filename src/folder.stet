@@ -3,15 +3,16 @@
 
 import file_trees
 import io
-import markup
 import system
 import time { Date }
 import ./page
+import ./saved
 
-pub data Document { name: Text, html: Html }
+pub data Document { name: Text, contents: Text }
 
 pub const overview_name = "index.html"
 pub const charts_name = "charts.html"
+pub const saved_name = "plan.json"
 
 // A letter is named for the first day of its stay.
 pub fn letter_name(date: Date) -> Text { "letter-{date}.html" }
@@ -22,11 +23,17 @@ pub data NotOurs { name: Text }
 // File browsers leave these in any folder that they show.
 const litter: List<Text> = [".DS_Store", "Thumbs.db"]
 
-fn is_our_name(name: Str) -> Bool {
+fn is_page_name(name: Str) -> Bool {
   date = Date.parse(name.trim_prefix("letter-").trim_suffix(".html"))
   name == overview_name
     or name == charts_name
     or (date is some(first) and name == letter_name(first))
+}
+
+// Returns how a file with this name starts, if it's one that this program writes.
+fn opening_of(name: Str) -> Str? {
+  if name == saved_name { return saved.opening }
+  if is_page_name(name) { page.opening.text() } else { none }
 }
 
 fn check_is_ours(folder: Path) {
@@ -34,8 +41,8 @@ fn check_is_ours(folder: Path) {
   for entry in entries {
     is_ours = entry.stat.kind is :file
       and (litter.has(entry.name)
-        or (is_our_name(entry.name)
-          and io.read("{folder}/{entry.name}").starts_with(page.opening.text())))
+        or (opening_of(entry.name) is some(opening)
+          and io.read("{folder}/{entry.name}").starts_with(opening)))
     if not is_ours { fail NotOurs { name: entry.name } }
   }
 }
@@ -54,7 +61,7 @@ pub fn save(folder: Path, documents: [Document]) {
 
   file_trees.save_tree_with(folder, options, tree => {
     for document in documents {
-      tree.add_file(document.name, fill: add => add(document.html.text()))
+      tree.add_file(document.name, fill: add => add(document.contents))
     }
   })
 }

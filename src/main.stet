@@ -11,6 +11,7 @@ import ./letters
 import ./outline { Mistake }
 import ./overview
 import ./plan { Plan }
+import ./saved { Saved }
 import ./summary
 
 // Plans the care of a class hamster, in school and at home.
@@ -62,10 +63,10 @@ fn read_plan(file: cli.File) -> Plan {
 
 fn documents(made: Plan) -> List<Document> {
   // Each stay's letter is saved under the date on which the stay starts.
-  claim result.size == 2 + made.stays.size
+  claim result.size == 3 + made.stays.size
   claim every at, stay in made.stays {
-    result[2 + at].name == folder.letter_name(made.class.calendar.date(stay.days.first))
-      and result[2 + at].html.text() == letters.render(made, stay).text()
+    result[3 + at].name == folder.letter_name(made.class.calendar.date(stay.days.first))
+      and result[3 + at].contents == letters.render(made, stay).text()
   }
 
   // No page is saved over another.
@@ -73,14 +74,15 @@ fn documents(made: Plan) -> List<Document> {
     every earlier in 0..later { result[earlier].name != page.name }
   }
 
+  record = Saved(made)
   var pages: List<Document> = [
-    Document { name: folder.overview_name, html: overview.render(made) },
-    Document { name: folder.charts_name, html: charts.render(made) },
+    Document { name: folder.overview_name, contents: overview.render(made).into_text() },
+    Document { name: folder.charts_name, contents: charts.render(made).into_text() },
+    Document { name: folder.saved_name, contents: record.encode() },
   ]
 
-  for stay in made.stays {
-    name = folder.letter_name(made.class.calendar.date(stay.days.first))
-    pages.push(Document { name, html: letters.render(made, stay) })
+  for letter in record.diary.letters {
+    pages.push(Document { name: folder.letter_name(letter.dates.first), contents: letter.page })
   }
 
   pages

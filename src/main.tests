@@ -298,6 +298,7 @@ test "the command saves and prints the pages of any class" (sketch: Sketch) with
     expect result.exit_code == if is_covered { 0 } else { 1 }
     expect result.stdout == summary.text(made)
     expect read_file("spring/charts.html") == charts.render(made).text()
+    expect saved.decode(read_file("spring/plan.json") else "") == Saved(made)
     index = read_file("spring/index.html") else ""
     expect index == overview.render(made).text()
     for stay in made.stays {
@@ -312,6 +313,7 @@ test "a folder with the teacher's own files is left alone" with scenarios {
   path = each(
     "spring/marks.txt",
     "spring/charts.html",
+    "spring/plan.json",
     "spring/old/charts.html",
     "spring/Thumbs.db/marks.txt",
   )
@@ -339,6 +341,17 @@ test "a letter for a stay that's no longer planned is removed" with scenarios {
     expect run_command("plan class.txt --out spring").exit_code == 0
     expect read_file("spring/letter-2027-01-15.html") is none
     expect (read_file("spring/letter-2027-01-16.html") else "").contains("Dear Priya Patel,")
+  })
+}
+
+test "a folder from before there was a plan.json is replaced" with scenarios {
+  with_class(class_file.example, () => {
+    made = planned(class_file.example)
+    write_file("spring/index.html", overview.render(made).text())
+    write_file("spring/charts.html", charts.render(made).text())
+    write_file("spring/letter-2027-01-16.html", letters.render(made, made.stays[0]).text())
+    expect run_command("plan class.txt --out spring").exit_code == 0
+    expect read_file("spring/plan.json") is not none
   })
 }
 

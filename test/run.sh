@@ -12,7 +12,7 @@ expect_exit() {
 
 "$PROGRAM" example > class.txt
 expect_exit 0 "$PROGRAM" plan class.txt --out spring
-[ "$(ls spring | wc -l)" -eq 9 ]
+[ "$(ls spring | wc -l)" -eq 10 ]
 
 # Each link on the overview leads to a page.
 links=$(sed -n 's/.*href="\([^"]*\)".*/\1/p' spring/index.html)

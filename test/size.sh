@@ -16,4 +16,4 @@ awk 'BEGIN {
 start=$(date +%s)
 "$PROGRAM" plan class.txt --out pages > summary
 echo "ten years took $(( $(date +%s) - start )) s"
-[ "$(ls pages | wc -l)" -eq "$(( $(grep -c 'Host [0-9]' summary) + 2 ))" ]
+[ "$(ls pages | wc -l)" -eq "$(( $(grep -c 'Host [0-9]' summary) + 3 ))" ]

@@ -1,0 +1,71 @@
+// All that revising needs to know of a plan. It's kept as one file among the pages, so it doesn't
+// depend on pages that the teacher may have changed or thrown away.
+
+import json { Json }
+import time { Date }
+import ./charts
+import ./diary { Dates, Diary, Letter }
+import ./letters
+import ./plan { Plan }
+import ./stays { Stay }
+
+// A child, with the names of the jobs that they're excused from.
+pub data Pupil { name: Text, excused_from: List<Text> }
+
+// Who the turns were shared among, on the days from `since`.
+pub data Roster { since: Date, jobs: List<Text>, children: List<Pupil> }
+
+pub data Saved { generator: Text, diary: Diary, roster: Roster }
+  where diary.days.size > 0, "has no days"
+
+pub Saved is Json { is_saved = true }
+
+// The file starts with this, which is how a later run knows that it may replace it.
+pub const opening = `{"generator":"pet-calendar",`
+
+fn letter_for(plan: Plan, stay: Stay) -> Letter {
+  proved require plan.stays.has(stay)
+
+  calendar = plan.class.calendar
+  var clashes = List<Date>()
+  for day in [stay.days.first - 1, stay.days.last + 1] {
+    if stay.host is some(host) and plan.class.families[host].is_away(day) {
+      clashes.push(calendar.date(day))
+    }
+  }
+
+  Letter {
+    dates: Dates { first: calendar.date(stay.days.first), last: calendar.date(stay.days.last) },
+    host: stay.host.map(host => plan.class.families[host].name),
+    clashes,
+    page: letters.render(plan, stay).into_text(),
+  }
+}
+
+fn roster_of(plan: Plan) -> Roster {
+  jobs = plan.class.jobs.map(job => job.name)
+  children = plan.class.children.map(child => Pupil {
+    name: child.name,
+    excused_from: child.excused_from.map(job => jobs[job]),
+  })
+
+  Roster { since: plan.class.calendar.first, jobs, children }
+}
+
+pub fn Saved.new(plan: Plan) -> Saved {
+  var post = List<Letter>()
+  for stay in plan.stays { post.push(letter_for(plan, stay)) }
+
+  Saved {
+    generator: "pet-calendar",
+    diary: Diary { days: plan.named_days(), letters: post, charts: charts.list(plan) },
+    roster: roster_of(plan),
+  }
+}
+
+pub fn Saved.encode(self) -> Text { json.encode(self) }
+
+// Returns none if the text is damaged, or is from a later version of the program.
+pub fn decode(text: Str) -> Saved? {
+  some(json.decode_saved<Saved>(text)) catch _ { none }
+}
