@@ -8,6 +8,14 @@ pub data Family { name: Text, contact: Text? = none, free: List<Span> = [], away
 // A host is known by its place in the list of families.
 pub type Keeper = teacher | host(Size) | nobody
 
+// What a saved plan says about hosts, when it's revised from day 0. A host who is no longer listed
+// is `nobody` here.
+pub data Earlier {
+  past: List<Keeper> = [],            // For the days before day 0.
+  keepers: List<Keeper> = [],         // From day 0 to the saved plan's last day.
+  clashes: Set<(Size, Int)> = Set(),  // Each host, and a day beside their stay when they were away.
+}
+
 pub spec fn has_offered(family: Family, day: Int) -> Bool {
   (family.free.size == 0 or any span in family.free { span.first <= day <= span.last })
     and every span in family.away { day < span.first or day > span.last }
@@ -76,11 +84,79 @@ pub spec fn is_run(keepers: [Keeper], first: Int, last: Int) -> Bool {
 }
 
 // Each run of days with a host has one with the fewest clashes. The keepers start on day `start`.
-pub spec fn avoids_clashes(families: [Family], keepers: [Keeper], start: Int) -> Bool {
+spec fn avoids_clashes(families: [Family], keepers: [Keeper], start: Int) -> Bool {
   every first in 0..keepers.size {
     every last in first..keepers.size {
       if is_run(keepers, first, last) and keepers[first] is :host(host) {
         has_fewest_clashes(families, host, start + first, start + last)
+      }
+    }
+  }
+}
+
+pub spec fn is_break(is_open: [Bool], first: Int, last: Int) -> Bool {
+  0 < first <= last < is_open.size - 1
+    and is_open[first - 1]
+    and is_open[last + 1]
+    and every day in first..last + 1 { not is_open[day] }
+}
+
+spec fn has_new_clash(families: [Family], earlier: Earlier, host: Size, day: Int) -> Bool {
+  host < families.size
+    and (any span in families[host].away { span.first <= day <= span.last })
+    and every known in earlier.clashes { known.0 != host or known.1 != day }
+}
+
+// The saved plan had a break on just these days, and each day's host can still have it.
+pub spec fn still_works(families: [Family], earlier: Earlier, first: Int, last: Int) -> Bool {
+  0 < first <= last < earlier.keepers.size - 1
+    and earlier.keepers[first - 1] is :teacher
+    and earlier.keepers[last + 1] is :teacher
+    and every day in first..last + 1 {
+      earlier.keepers[day] is :host(host)
+        and host < families.size
+        and has_offered(families[host], day)
+        and not has_new_clash(families, earlier, host, day - 1)
+        and not has_new_clash(families, earlier, host, day + 1)
+    }
+}
+
+// Every break that still works has its saved host on each day.
+pub spec fn keeps_what_works(
+  families: [Family],
+  is_open: [Bool],
+  earlier: Earlier,
+  keepers: [Keeper],
+) -> Bool {
+  every first in 0..keepers.size {
+    every last in first..keepers.size {
+      if is_break(is_open, first, last) and still_works(families, earlier, first, last) {
+        every day in first..last + 1 { keepers[day] == earlier.keepers[day] }
+      }
+    }
+  }
+}
+
+// The day is in a break that still works.
+pub spec fn is_kept(families: [Family], is_open: [Bool], earlier: Earlier, day: Int) -> Bool {
+  any first in 0..day + 1 {
+    any last in day..is_open.size {
+      is_break(is_open, first, last) and still_works(families, earlier, first, last)
+    }
+  }
+}
+
+pub spec fn avoids_clashes_unless_kept(
+  families: [Family],
+  is_open: [Bool],
+  earlier: Earlier,
+  keepers: [Keeper],
+) -> Bool {
+  every first in 0..keepers.size {
+    every last in first..keepers.size {
+      if is_run(keepers, first, last) and keepers[first] is :host(host) {
+        has_fewest_clashes(families, host, first, last)
+          or is_kept(families, is_open, earlier, first)
       }
     }
   }
@@ -134,15 +210,45 @@ fn Family.rank(self, days: Span) -> (Int, Int) {
   (-last, [days.first - 1, last + 1].count(day => @is_away(day)))
 }
 
-// How many closed days a family has offered in the whole plan, and how many it has been given.
-type Share { offered: Int, hosted: Int = 0 }
+fn Earlier.can_keep_day(self, families: [Family], day: Size) -> Bool {
+  require day < @keepers.size
 
-// Chooses a family by its rank. Ties go to the one that has hosted least, and then the one with the
-// fewest other chances.
-fn next_host(families: [Family], shares: [Share], days: Span) -> Size {
+  @keepers[day] is :host(host)
+    and host < families.size
+    and families[host].is_free(day)
+    and [day - 1, day + 1].all(
+      beside => not families[host].is_away(beside) or @clashes.has((host, beside))
+    )
+}
+
+fn Earlier.can_keep_break(self, families: [Family], days: Span) -> Bool {
+  claim result == still_works(families, self, days.first, days.last)
+
+  if days.first <= 0 or days.last >= @keepers.size - 1 { return false }
+  for day in days.first..days.last + 1 {
+    if not @can_keep_day(families, day) { return false }
+  }
+
+  @keepers[days.first - 1] is :teacher and @keepers[days.last + 1] is :teacher
+}
+
+// Returns how many of the days from `first` to `last` the host had in the saved plan.
+fn Earlier.days_had(self, host: Size, first: Size, last: Int) -> Int {
+  if first >= @keepers.size or last < first { return 0 }
+  @keepers[first..min(last, @keepers.size - 1) + 1].count(keeper => keeper == :host(host))
+}
+
+// How many closed days a family has offered in the whole plan, and how many it has been given.
+// `settled` days are in the past or in a kept break, and `hosted` ones are the others so far.
+type Share { offered: Int, settled: Size, hosted: Int = 0 }
+
+// Chooses a family by its rank. Ties go to the one that had more of the stay's days in the saved
+// plan, then the one that has hosted least, and then the one with the fewest other chances.
+fn next_host(families: [Family], earlier: Earlier, shares: [Share], days: Span) -> Size {
   require shares.size == families.size
   require 0 <= days.first and days.last < Size.largest()
   proved require has_an_offer(families, days.first)
+  proved require every share in shares { share.hosted <= days.first }
   claim has_fewest_clashes(families, result, days.first, families[result].reach(days))
   claim result < families.size and has_offered(families[result], days.first)
 
@@ -156,12 +262,22 @@ fn next_host(families: [Family], shares: [Share], days: Span) -> Size {
     if family.is_free(days.first) { free.push(at) }
   }
 
-  free.min_by(at => (families[at].rank(days), shares[at].hosted, shares[at].offered))
-    else panic("a break is only covered if a family is free on each of its days")
+  best = free.min_by(at => {
+    rank = families[at].rank(days)
+    share = shares[at]
+    (rank, -earlier.days_had(at, days.first, -rank.0), share.settled + share.hosted, share.offered)
+  })
+
+  best else panic("a break is only covered if a family is free on each of its days")
 }
 
 // Returns a keeper for each day of a break.
-fn cover_break(families: [Family], edit shares: List<Share>, days: Span) -> List<Keeper> {
+fn cover_break(
+  families: [Family],
+  earlier: Earlier,
+  edit shares: List<Share>,
+  days: Span,
+) -> List<Keeper> {
   require shares.size == families.size
   require 0 <= days.first and days.last < Size.largest()
   proved require every share in shares { share.hosted <= days.first }
@@ -194,7 +310,7 @@ fn cover_break(families: [Family], edit shares: List<Share>, days: Span) -> List
     }
 
     rest = Span { first: days.first + keepers.size, last: days.last }
-    host = next_host(families, shares, rest)
+    host = next_host(families, earlier, shares, rest)
     length = families[host].reach(rest) - rest.first + 1
     keepers.grow_by(length, :host(host))
     shares[host].hosted += length
@@ -214,8 +330,12 @@ fn break_starting(is_open: [Bool], first: Size) -> Span {
   Span { first, last }
 }
 
-fn Family.closed_days_offered(self, is_open: [Bool]) -> Int {
+fn Family.closed_days_offered(self, past: [Keeper], is_open: [Bool]) -> Int {
   var count = 0
+  for at, keeper in past {
+    if keeper is not :teacher and @is_free(at - past.size) { count += 1 }
+  }
+
   for day, is_school_day in is_open {
     if not is_school_day and @is_free(day) { count += 1 }
   }
@@ -223,14 +343,33 @@ fn Family.closed_days_offered(self, is_open: [Bool]) -> Int {
   count
 }
 
-pub fn arrange(families: [Family], is_open: [Bool]) -> List<Keeper> {
+// Returns the keeper of each day that's in the past or in a break that still works.
+fn Earlier.settled(self, families: [Family], is_open: [Bool]) -> List<Keeper> {
+  var settled = @past
+  for day in 1..is_open.size {
+    if is_open[day] or not is_open[day - 1] { continue }
+    days = break_starting(is_open, day)
+    if @can_keep_break(families, days) { settled.extend(@keepers[days.first..days.last + 1]) }
+  }
+
+  settled
+}
+
+pub fn arrange(families: [Family], is_open: [Bool], earlier: Earlier = Earlier {}) -> List<Keeper> {
+  proved require is_open.size > 0 and is_open[0] and is_open[is_open.size - 1]
   claim is_arranged(families, is_open, result)
   claim strands_no_host(result)
   claim covers_all_it_can(families, result)
-  claim avoids_clashes(families, result, 0)
+  claim avoids_clashes_unless_kept(families, is_open, earlier, result)
+  claim keeps_what_works(families, is_open, earlier, result)
+
+  settled = earlier.settled(families, is_open)
+  var shares = List.filled_by(families.size, at => Share {
+    offered: families[at].closed_days_offered(earlier.past, is_open),
+    settled: settled.count(keeper => keeper == :host(at)),
+  })
 
   var keepers = List<Keeper>()
-  var shares = families.map(family => Share { offered: family.closed_days_offered(is_open) })
   while keepers.size < is_open.size {
     // A break is covered in one go, so an iteration never starts in the middle of one.
     invariant if 0 < keepers.size < is_open.size {
@@ -240,8 +379,14 @@ pub fn arrange(families: [Family], is_open: [Bool]) -> List<Keeper> {
     day = keepers.size
     if is_open[day] {
       keepers.push(:teacher)
+      continue
+    }
+
+    days = break_starting(is_open, day)
+    if earlier.can_keep_break(families, days) {
+      keepers.extend(earlier.keepers[days.first..days.last + 1])
     } else {
-      keepers.append(cover_break(families, edit shares, break_starting(is_open, day)))
+      keepers.append(cover_break(families, earlier, edit shares, days))
     }
   }
 

@@ -1,7 +1,7 @@
 // A school day is drawn as S and a closed day as a dot. In the answer, a closed day has its host's
 // initial, or a question mark if it's uncovered.
-fn arranged(families: [Family], days: Str) -> Text {
-  arrange(families, days.bytes.map(day => day == 'S'))
+fn arranged(families: [Family], days: Str, earlier: Earlier = Earlier {}) -> Text {
+  arrange(families, days.bytes.map(day => day == 'S'), earlier)
     .map(keeper => match keeper {
       :teacher => "S"
       :host(host) => families[host].name
@@ -56,4 +56,67 @@ test "one day without an offer leaves its whole break uncovered, and no other" {
 test "being away wins over being free" {
   family = Family { ..free("a", 0, 9), away: [Span { first: 2, last: 2 }] }
   expect arranged([family], "S..S..S") == "S??SaaS"
+}
+
+// Reads a saved plan that's drawn as an answer is. The day after the bar is day 0.
+fn saved(families: [Family], drawing: Str) -> Earlier {
+  keepers: List<Keeper> = drawing.replace("|", "").bytes.map(day => {
+    host = families.find_where(family => family.name[0] == day)
+    if day == 'S' { Keeper.teacher } else { host.map(at => Keeper.host(at)) else Keeper.nobody }
+  })
+
+  start = drawing.find('|') else 0
+  Earlier { past: keepers[..start], keepers: keepers[start..] }
+}
+
+fn revised(families: [Family], days: Str, drawing: Str) -> Text {
+  arranged(families, days, saved(families, drawing))
+}
+
+const a = Family { name: "a" }
+const b = Family { name: "b" }
+
+test "a break that still works is kept, even if another family could do better" {
+  expect revised([a, b], "S..S..S", "SbbSbbS") == "SbbSbbS"
+  expect revised([a, b], "S....S", "SbbaaS") == "SbbaaS"
+}
+
+test "a break is arranged again if it was uncovered, or a host has left or can't have a day" {
+  expect revised([a], "S..S", "S??S") == "SaaS"
+  expect revised([a, b], "S....S", "SbbccS") == "SbbbbS"
+  expect revised([a, away("b", 2, 2)], "S..S", "SbbS") == "SaaS"
+}
+
+test "a break is arranged again if it's longer or shorter" {
+  expect revised([a, b], "S....S", "SbbaS.") == "SbbbbS"
+  expect revised([a, b], "SS...S", "SbbaaS") == "SSaaaS"
+  expect revised([a, b], "S...SS", "SbbaaS") == "SbbbSS"
+}
+
+test "a clash only moves a host if it's on a new day" {
+  families = [a, away("b", 0, 0)]
+  earlier = saved(families, "SbbS")
+  expect arranged(families, "S..S", earlier) == "SaaS"
+  expect arranged(families, "S..S", Earlier { ..earlier, clashes: Set.of([(Size(1), 0)]) })
+    == "SbbS"
+  expect arranged(families, "S..S", Earlier { ..earlier, clashes: Set.of([(Size(1), 3)]) })
+    == "SaaS"
+}
+
+test "a new clash at a handover counts too" {
+  expect revised([a, away("b", 3, 3)], "S....S", "SbbaaS") == "SaaaaS"
+}
+
+test "having had a stay's days counts after clashes, and before whose turn it is" {
+  expect revised([a, b], "S...S", "Sbb|SbbSS") == "SbbbS"
+  expect revised([a, away("b", 4, 4)], "S...S", "SbbSS") == "SaaaS"
+}
+
+test "days hosted include the past, and kept breaks that come later" {
+  expect revised([a, b], "S..S", "Saa|S??S") == "SbbS"
+  expect revised([a, b], "S..S..S", "S??SaaS") == "SbbSaaS"
+}
+
+test "days offered include the past" {
+  expect revised([a, away("b", -2, -1)], "S..S", "S??|S??S") == "SbbS"
 }
