@@ -18,7 +18,7 @@ pub type Plan {
 }
   claim is_scheduled(@class.jobs, @class.calendar.is_open, @is_due)
   claim turns.respects_excuses(@class.children, @turns)
-  claim turns.is_fair(@class.children, @turns)
+  claim turns.is_fair(@class.children, [], @turns)
   claim every turn in @turns {
     is_for_a_child(@class.jobs, @class.calendar.is_open, @is_due, turn.chore.day, turn.chore.job)
   }

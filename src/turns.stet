@@ -9,6 +9,14 @@ pub data Chore { day: Int, job: Size }
 // `child` is none if every child is excused from the job.
 pub data Turn { chore: Chore, child: Size? }
 
+// What a saved plan says about turns, when it's revised from day 0.
+pub data Earlier {
+  past: List<Turn> = [],  // Those before day 0, in order, of the children who are still listed.
+
+  // Who had each chore from day 0. It's none if the children or their excuses have changed.
+  helpers: Map<Chore, Size>? = none,
+}
+
 pub spec fn respects_excuses(children: [Child], turns: [Turn]) -> Bool {
   every turn in turns {
     match turn.child {
@@ -29,17 +37,62 @@ spec fn turn_count(turns: [Turn], child: Int) -> Int {
   turns.count(turn => turn.child is some(chosen) and chosen == child)
 }
 
+// The most turns that any of the first `children` children has had.
+spec fn most_turns(turns: [Turn], children: Int) -> Int {
+  claim result >= 0
+  claim every child in 0..children { turn_count(turns, child) <= result }
+
+  if children <= 0 { return 0 }
+  max(most_turns(turns, children - 1), turn_count(turns, children - 1))
+}
+
+// A child's past turns count, but nobody starts more than one behind the child with most.
+spec fn starting_count(past: [Turn], children: Int, child: Int) -> Int {
+  max(turn_count(past, child), most_turns(past, children) - 1)
+}
+
 // Nobody gets two turns more than a child who could have taken each of their turns.
-pub spec fn is_fair(children: [Child], turns: [Turn]) -> Bool {
+pub spec fn is_fair(children: [Child], past: [Turn], turns: [Turn]) -> Bool {
   every a in 0..children.size {
     every b in 0..children.size {
-      if can_stand_in(children[b], a, turns) { turn_count(turns, a) <= turn_count(turns, b) + 1 }
+      if can_stand_in(children[b], a, turns) {
+        starting_count(past, children.size, a) + turn_count(turns, a)
+          <= starting_count(past, children.size, b) + turn_count(turns, b) + 1
+      }
     }
   }
 }
 
+pub spec fn is_as_saved(earlier: Earlier, turns: [Turn]) -> Bool {
+  earlier.helpers is some(helpers) and every turn in turns { turn.child == helpers.get(turn.chore) }
+}
+
 // What a child has done so far.
-type Record { turns: Int = 0, last_day: Int = -1, turns_by_job: Map<Size, Int> = Map() }
+type Record {
+  turns: Int = 0,
+  last_day: Int = Int.min_value(),
+  turns_by_job: Map<Size, Int> = Map(),
+}
+
+fn Record.add(edit self, chore: Chore) {
+  @turns += 1
+  @last_day = chore.day
+  @turns_by_job.increment(chore.job)
+}
+
+fn starting_records(children: Size, past: [Turn]) -> List<Record> {
+  claim result.size == children
+  claim every at, record in result { record.turns == starting_count(past, children, at) }
+
+  var records = List.filled(children, Record {})
+  for turn in past {
+    if turn.child is some(child) and child < children { records[child].add(turn.chore) }
+  }
+
+  most = records.map(record => record.turns).max() else 0
+  for edit record in records { record.turns = max(record.turns, most - 1) }
+  records
+}
 
 // Among children with equally few turns, the lowest rank goes next. That's one who has no other job
 // today, then one who has done this job least, and then the one who has waited longest.
@@ -73,25 +126,48 @@ fn next_child(children: [Child], records: [Record], chore: Chore) -> Size? {
   best
 }
 
-// Returns a turn for each chore. The chores have to be in order of their days.
-pub fn share(children: [Child], chores: [Chore]) -> List<Turn> {
+fn share_afresh(children: [Child], chores: [Chore], past: [Turn]) -> List<Turn> {
   claim result.size == chores.size and every at, turn in result { turn.chore == chores[at] }
   claim respects_excuses(children, result)
-  claim is_fair(children, result)
+  claim is_fair(children, past, result)
 
-  var turns = List<Turn>(), records = List.filled(children.size, Record {})
+  var turns = List<Turn>(), records = starting_records(children.size, past)
   for chore in chores {
-    invariant every at, record in records { record.turns == turn_count(turns, at) }
+    invariant every at, record in records {
+      record.turns == starting_count(past, children.size, at) + turn_count(turns, at)
+    }
 
     child = next_child(children, records, chore)
     turns.push(Turn { chore, child })
-    if child is some(chosen) {
-      edit record = records[chosen]
-      record.turns += 1
-      record.last_day = chore.day
-      record.turns_by_job.increment(chore.job)
-    }
+    if child is some(chosen) { records[chosen].add(chore) }
   }
 
   turns
+}
+
+fn is_allowed(children: [Child], turn: Turn) -> Bool {
+  match turn.child {
+    some(child) => child < children.size and not children[child].excused_from.has(turn.chore.job)
+    none => children.all(child => child.excused_from.has(turn.chore.job))
+  }
+}
+
+// Returns the saved turns, unless a chore for the children has come or gone.
+fn as_saved(children: [Child], chores: [Chore], helpers: Map<Chore, Size>) -> List<Turn>? {
+  turns = chores.map(chore => Turn { chore, child: helpers.get(chore) })
+  has_lost_none = turns.count(turn => turn.child is not none) == helpers.size
+  if has_lost_none and turns.all(turn => is_allowed(children, turn)) { turns } else { none }
+}
+
+// Returns a turn for each chore. The chores have to be in order of their days.
+pub fn share(children: [Child], chores: [Chore], earlier: Earlier = Earlier {}) -> List<Turn> {
+  claim result.size == chores.size and every at, turn in result { turn.chore == chores[at] }
+  claim respects_excuses(children, result)
+  claim is_as_saved(earlier, result) or is_fair(children, earlier.past, result)
+
+  if earlier.helpers is some(helpers) and as_saved(children, chores, helpers) is some(kept) {
+    return kept
+  }
+
+  share_afresh(children, chores, earlier.past)
 }
