@@ -94,6 +94,14 @@ pub fn Calendar.date(self, day: Int) -> Date {
   @first.plus_days(day) else panic("every day of a plan has a date")
 }
 
+// Returns the calendar from a school day on, with that as its day 0.
+pub fn Calendar.starting_on(self, day: Size) -> Calendar {
+  require day < @is_open.size and @is_open[day]
+  claim result.first == @date(day) and result.is_open == @is_open[day..]
+
+  Calendar { first: @date(day), is_open: @is_open[day..] }
+}
+
 // Returns a date such as "Mon 11 Jan 2027".
 pub fn short_form(date: Date) -> Text { zone.format("%a %-d %b %Y", date.start_of_day()) }
 

@@ -40,3 +40,12 @@ pub data Letter {
 pub data Diary { days: List<Day>, letters: List<Letter>, charts: List<Chart> }
   where every at in 1..days.size { time.days_between(days[at - 1].date, days[at].date) == 1 }
     and every at in 1..letters.size { letters[at - 1].dates.first < letters[at].dates.first }
+
+// Returns all that starts before `date`. The last chart may run on past it.
+pub fn Diary.before(self, date: Date) -> Diary {
+  Diary {
+    days: @days.filter(day => day.date < date),
+    letters: @letters.filter(letter => letter.dates.first < date),
+    charts: @charts.filter(chart => chart.dates().first < date),
+  }
+}

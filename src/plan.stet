@@ -1,16 +1,26 @@
 // Puts the parts of a plan together. The claims on Plan are the rules in NOTES.md, and everything
 // that the program prints or writes is read from a Plan.
 
+import time { Date }
 import ./classroom { Classroom, Job, Quantity, Supply }
-import ./diary { Adult, Task }
+import ./diary { Adult, Diary, Task }
 import ./hosting { Keeper }
 import ./packs { Portions }
 import ./schedule
 import ./stays { Stay }
 import ./turns { Chore, Turn }
 
+// What a revised plan takes from the saved one. Its day 0 is the date that it's revised from.
+pub data Earlier {
+  past: Diary = Diary { days: [], letters: [], charts: [] },
+  hosts: hosting.Earlier = hosting.Earlier {},
+  turns: turns.Earlier = turns.Earlier {},
+  same_children_since: Date? = none,  // It's none if they or their excuses are new on day 0.
+}
+
 pub type Plan {
   pub readonly class: Classroom,
+  pub readonly earlier: Earlier,
   pub readonly is_due: List<List<Bool>>,  // By job, and then by day.
   pub readonly turns: List<Turn>,
   pub readonly keepers: List<Keeper>,  // By day.
@@ -18,7 +28,8 @@ pub type Plan {
 }
   claim is_scheduled(@class.jobs, @class.calendar.is_open, @is_due)
   claim turns.respects_excuses(@class.children, @turns)
-  claim turns.is_fair(@class.children, [], @turns)
+  claim turns.is_as_saved(@earlier.turns, @turns)
+    or turns.is_fair(@class.children, @earlier.turns.past, @turns)
   claim every turn in @turns {
     is_for_a_child(@class.jobs, @class.calendar.is_open, @is_due, turn.chore.day, turn.chore.job)
   }
@@ -41,8 +52,12 @@ pub type Plan {
   claim every stay in @stays {
     if stay.host is some(host) {
       hosting.has_fewest_clashes(@class.families, host, stay.days.first, stay.days.last)
+        or hosting.is_kept(
+          @class.families, @class.calendar.is_open, @earlier.hosts, stay.days.first,
+        )
     }
   }
+  claim hosting.keeps_what_works(@class.families, @class.calendar.is_open, @earlier.hosts, @keepers)
 
 spec fn is_scheduled(jobs: [Job], is_open: [Bool], is_due: [List<Bool>]) -> Bool {
   is_due.size == jobs.size and every at, job in jobs {
@@ -148,14 +163,30 @@ pub fn Plan.new(take class: Classroom) -> Plan {
   claim never panics
   claim terminates
 
+  // A plan that starts afresh keeps nothing, so these two rules have no exception.
+  claim turns.is_fair(result.class.children, [], result.turns)
+  claim every stay in result.stays {
+    if stay.host is some(host) {
+      hosting.has_fewest_clashes(result.class.families, host, stay.days.first, stay.days.last)
+    }
+  }
+
+  Plan.resume(class, Earlier {})
+}
+
+pub fn Plan.resume(take class: Classroom, take earlier: Earlier) -> Plan {
+  claim identical(result.class, old class) and identical(result.earlier, old earlier)
+  claim never panics
+  claim terminates
+
   is_open = class.calendar.is_open
   var is_due = List<List<Bool>>()
   for job in class.jobs { is_due.push(schedule.place(job.rhythm, is_open)) }
 
-  shared_out = turns.share(class.children, chores_for_children(class, is_due))
-  keepers = hosting.arrange(class.families, is_open)
+  shared_out = turns.share(class.children, chores_for_children(class, is_due), earlier.turns)
+  keepers = hosting.arrange(class.families, is_open, earlier.hosts)
   grouped = stays.group(keepers)
-  Plan { class, is_due, turns: shared_out, keepers, stays: grouped }
+  Plan { class, earlier, is_due, turns: shared_out, keepers, stays: grouped }
 }
 
 // Returns the child to name on the charts for each chore. The teacher does those that are left out.

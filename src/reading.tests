@@ -1,11 +1,19 @@
 // Helpers for tests that read a page as a person would.
 
 import markup
+import time { Date }
 import ./class_file
 import ./outline
 import ./plan { Plan }
+import ./revision
+import ./saved { Saved }
 
 pub fn planned(text: Str) -> Plan { Plan(class_file.read(outline.read(text))) }
+
+pub fn revised(earlier: Plan, text: Str, from: Str) -> Plan {
+  date = Date.parse(from) else panic("{from} isn't a date")
+  revision.revise(class_file.read(outline.read(text)), Saved(earlier), date)
+}
 
 // Returns the words of a page, with a line for each row or paragraph and a bar after each cell.
 // A circle to tick is an O.

@@ -49,16 +49,17 @@ fn roster_of(plan: Plan) -> Roster {
     excused_from: child.excused_from.map(job => jobs[job]),
   })
 
-  Roster { since: plan.class.calendar.first, jobs, children }
+  Roster { since: plan.earlier.same_children_since else plan.class.calendar.first, jobs, children }
 }
 
 pub fn Saved.new(plan: Plan) -> Saved {
-  var post = List<Letter>()
+  past = plan.earlier.past
+  var post = past.letters
   for stay in plan.stays { post.push(letter_for(plan, stay)) }
 
   Saved {
     generator: "pet-calendar",
-    diary: Diary { days: plan.named_days(), letters: post, charts: charts.list(plan) },
+    diary: Diary { days: past.days + plan.named_days(), letters: post, charts: charts.list(plan) },
     roster: roster_of(plan),
   }
 }

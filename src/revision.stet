@@ -1,0 +1,129 @@
+// Revises a saved plan from a date. The days before it are carried over as they are, and the rest
+// is a plan of its own whose day 0 is that date, so all of Plan's rules hold for it.
+
+import time { Date }
+import ./calendar { Span }
+import ./classroom { Classroom, Job }
+import ./diary { Day, Diary }
+import ./hosting { Family, Keeper }
+import ./names { as_seen, places }
+import ./plan { Earlier, Plan }
+import ./saved { Roster, Saved }
+import ./schedule { Rhythm }
+import ./turns { Chore, Turn }
+
+pub type Refusal = first_day_changed | no_school_in_class_file | no_school_in_saved_plan
+
+// Returns the job's rhythm from the day after `past`. If it's late by then, it's due on that day.
+fn resumed(job: Job, past: [Day]) -> Rhythm {
+  key = as_seen(job.name)
+  last_due = past.find_last_where(day => day.tasks.any(task => as_seen(task.job) == key))
+  last_done = (last_due else job.rhythm.last_done) - past.size
+  Rhythm { ..job.rhythm, last_done: max(last_done, -job.rhythm.gap) }
+}
+
+fn counted_from(spans: [Span], start: Size) -> List<Span> {
+  spans.map(span => Span { first: span.first - start, last: span.last - start })
+}
+
+// Returns the class for the days after `past`, with its days counted from the first of those.
+fn rest_of_term(class: Classroom, past: [Day]) -> Classroom {
+  require past.size < class.calendar.is_open.size and class.calendar.is_open[past.size]
+
+  Classroom {
+    ..class,
+    calendar: class.calendar.starting_on(past.size),
+    jobs: class.jobs.map(job => Job { ..job, rhythm: resumed(job, past) }),
+    families: class.families.map(family => Family {
+      ..family,
+      free: counted_from(family.free, past.size),
+      away: counted_from(family.away, past.size),
+    }),
+  }
+}
+
+fn keeper_on(day: Day, hosts: Map<Text, Size>) -> Keeper {
+  match day.adult {
+    :teacher(_) => :teacher
+    :host(name) => if hosts.get(as_seen(name)) is some(host) { :host(host) } else { :nobody }
+    :nobody => :nobody
+  }
+}
+
+fn earlier_hosts(class: Classroom, diary: Diary, start: Size) -> hosting.Earlier {
+  require start < diary.days.size
+
+  hosts = places(class.families.map(family => family.name))
+  from = diary.days[start].date
+  var clashes = Set<(Size, Int)>()
+  for letter in diary.letters {
+    if letter.dates.first < from { continue }
+    name = letter.host else continue
+    host = hosts.get(as_seen(name)) else continue
+    for date in letter.clashes { clashes.add((host, time.days_between(from, date))) }
+  }
+
+  keepers = diary.days.map(day => keeper_on(day, hosts))
+  hosting.Earlier { past: keepers[..start], keepers: keepers[start..], clashes }
+}
+
+// Whether the class has the roster's children, with the same excuses from the jobs that both have.
+fn has_same_children(class: Classroom, roster: Roster) -> Bool {
+  jobs = places(class.jobs.map(job => job.name))
+  children = places(class.children.map(child => child.name))
+  in_both = Set.of(roster.jobs.filter_map(job => jobs.get(as_seen(job))))
+  roster.children.size == class.children.size and roster.children.all(pupil => {
+    child = children.get(as_seen(pupil.name)) else return false
+    before = Set.of(pupil.excused_from.filter_map(job => jobs.get(as_seen(job))))
+    before == Set.of(class.children[child].excused_from).intersection(in_both)
+  })
+}
+
+// Returns the turns of the children who are still listed, counting days from `start`. A job that
+// has gone is given the place after the last one in the list.
+fn turns_on(class: Classroom, days: [Day], start: Size) -> List<Turn> {
+  jobs = places(class.jobs.map(job => job.name))
+  children = places(class.children.map(child => child.name))
+  var found = List<Turn>()
+  for at, day in days {
+    for task in day.tasks {
+      name = task.child else continue
+      child = children.get(as_seen(name)) else continue
+      job = jobs.get(as_seen(task.job)) else class.jobs.size
+      found.push(Turn { chore: Chore { day: at - start, job }, child })
+    }
+  }
+
+  found
+}
+
+fn earlier_turns(class: Classroom, days: [Day], start: Size, may_keep: Bool) -> turns.Earlier {
+  var past = List<Turn>(), helpers = Map<Chore, Size>()
+  for turn in turns_on(class, days, start) {
+    if turn.chore.day < 0 {
+      past.push(turn)
+    } else if turn.child is some(child) {
+      helpers[turn.chore] = child
+    }
+  }
+
+  turns.Earlier { past, helpers: if may_keep { helpers } else { none } }
+}
+
+pub fn revise(class: Classroom, saved: Saved, from: Date) -> Plan {
+  days = saved.diary.days
+  if class.calendar.first != days[0].date { fail Refusal.first_day_changed }
+
+  start = time.days_between(class.calendar.first, from)
+  if class.calendar.is_open.get(start) != true { fail Refusal.no_school_in_class_file }
+  if days.get(start)?.adult is not some(:teacher(_)) { fail Refusal.no_school_in_saved_plan }
+
+  // Before `since`, the saved turns were shared among other children than the roster's.
+  may_keep_turns = saved.roster.since <= from and has_same_children(class, saved.roster)
+  Plan.resume(rest_of_term(class, days[..start]), Earlier {
+    past: saved.diary.before(from),
+    hosts: earlier_hosts(class, saved.diary, start),
+    turns: earlier_turns(class, days, start, may_keep_turns),
+    same_children_since: if may_keep_turns { saved.roster.since } else { none },
+  })
+}
