@@ -14,12 +14,37 @@ fn chart_for(pet: Str, jobs: [Label], days: [Day]) -> Chart {
   Chart { pet, rows: jobs.filter(job => due.has(as_seen(job.name))), days }
 }
 
+// Adds the saved rows of the jobs that have gone, each after the row that it followed.
+fn with_former_jobs(take jobs: List<Label>, saved: [Label]) -> List<Label> {
+  var rows = jobs, next = 0
+  for label in saved {
+    job = as_seen(label.name)
+    if rows.find_where(row => as_seen(row.name) == job) is some(at) {
+      next = at + 1
+    } else {
+      rows.insert(next, label)
+      next += 1
+    }
+  }
+
+  rows
+}
+
 // Returns a chart for each week that has a school day. Each is Monday to Sunday, cut short at the
 // plan's ends.
 pub fn list(plan: Plan) -> List<Chart> {
-  jobs = plan.class.jobs.map(job => Label { name: job.name, picture: job.picture })
-  days = plan.named_days()
-  var charts = List<Chart>()
+  start = plan.class.calendar.first
+  saved = plan.earlier.past.charts
+  var charts = saved.filter(chart => chart.dates().last < start)
+  var jobs = plan.class.jobs.map(job => Label { name: job.name, picture: job.picture })
+  var days = plan.named_days()
+
+  // A revision may start in the middle of a week.
+  if saved.first_where(chart => chart.dates().last >= start) is some(begun) {
+    jobs = with_former_jobs(jobs, begun.rows)
+    days = begun.days.filter(day => day.date < start) + days
+  }
+
   for week in days.chunks_by(day => day.date.monday()) {
     if week.any(day => day.adult is :teacher(_)) {
       charts.push(chart_for(plan.class.pet, jobs, week))

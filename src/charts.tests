@@ -1,5 +1,5 @@
 import ./class_file { example }
-import ./reading { planned, words_of }
+import ./reading { planned, revised, words_of }
 
 const small_class = """
   pet: Biscuit
@@ -55,4 +55,25 @@ test "a chart keeps to excuses, and shows no contact details" {
 test "a name can't add markup" {
   html = render(planned(small_class.replace("Ada", "<script>")))
   expect html.text().contains("&lt;script&gt;") and not html.text().contains("<script")
+}
+
+test "a chart that's revised in mid-week keeps its earlier days, whoever and whatever has gone" {
+  changed = small_class
+    .replace("Ms Rivera", "Mr Cho")
+    .replace("child: Ada", "")
+    .replace("job: Feed", "job: Water")
+  expect words_of(render(revised(planned(small_class), changed, "2027-01-15"))).starts_with("""
+    Who is helping Biscuit?
+    Thu 14 Jan 2027 to Sun 17 Jan 2027
+    Job | Thursday 14 January | Friday 15 January | Saturday 16 January | Sunday 17 January |
+    Feed | Ada O | | | |
+    Water | | Bo O | Who? | Who? |
+    Weigh | Ms Rivera O | | | |
+    Grown-up in charge | Ms Rivera | Mr Cho | UNCOVERED | UNCOVERED |
+    """)
+}
+
+test "dropping a job that's done for the week leaves that week's chart as it was" {
+  without = small_class.replace("job: Weigh\n  gap: 7 days\n  adults only: yes\n", "")
+  expect list(revised(planned(small_class), without, "2027-01-15")) == list(planned(small_class))
 }

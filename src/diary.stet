@@ -19,6 +19,8 @@ pub fn Dates.describe(self) -> Text {
   "{short_form(@first)} to {short_form(@last)}"
 }
 
+pub fn Dates.size(self) -> Int { time.days_between(@first, @last) + 1 }
+
 // A job, as it heads a row of a chart.
 pub data Label { name: Text, picture: Picture }
 

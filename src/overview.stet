@@ -2,42 +2,87 @@
 
 import markup
 import ./folder
+import ./names { as_seen }
 import ./page
 import ./plan { Plan }
-import ./stays { Stay }
-import ./summary
+import ./summary { Row }
 
-fn stay_row(plan: Plan, stay: Stay) -> Html {
-  calendar = plan.class.calendar
-  letter = folder.letter_name(calendar.date(stay.days.first))
+fn stay_row(row: Row) -> Html {
+  letter = folder.letter_name(row.dates.first)
   """
-    <tr class="{if stay.host is none { "uncovered" } else { "" }}"><td>{calendar.describe(stay.days)}</td>
-    <td>{summary.host_name(plan, stay.host)}</td><td><a href="./{letter}">Letter and pack</a></td></tr>
+    <tr class="{if row.host is none { "uncovered" } else { "" }}"><td>{row.dates.describe()}</td>
+    <td>{row.host_name()}</td><td><a href="./{letter}">Letter and pack</a></td></tr>
 
     """
 }
 
-fn turn_table(plan: Plan) -> Html {
-  var counts = Map<(Size, Size), Int>()
-  for turn in plan.turns {
-    if turn.child is some(child) { counts.increment((child, turn.chore.job)) }
+// The turns that were really given, past ones included. Names are kept by how they're seen, and
+// those in the class file come first.
+type Tally {
+  children: Map<Text, Text>,
+  jobs: Map<Text, Text>,
+  turns: Map<(Text, Text), Int> = Map(),  // By child and job.
+}
+
+fn Tally.add(edit self, child: Str, job: Str) {
+  key = (as_seen(child), as_seen(job))
+  _ = @children.get_or_insert(key.0, child)
+  _ = @jobs.get_or_insert(key.1, job)
+  @turns.increment(key)
+}
+
+fn tally(plan: Plan) -> Tally {
+  class = plan.class
+  var found = Tally {
+    children: Map.of(class.children, child => (as_seen(child.name), child.name)),
+    jobs: Map.of(
+      class.jobs.filter(job => not job.is_for_adults),
+      job => (as_seen(job.name), job.name),
+    ),
   }
 
+  for day in plan.earlier.past.days {
+    for task in day.tasks {
+      if task.child is some(child) { found.add(child, task.job) }
+    }
+  }
+
+  for turn in plan.turns {
+    if turn.child is some(child) {
+      found.add(class.children[child].name, class.jobs[turn.chore.job].name)
+    }
+  }
+
+  found
+}
+
+fn turn_cell(count: Int, is_excused: Bool) -> Html {
+  if not is_excused { return "<td>{count}</td>" }
+  if count == 0 { "<td>excused</td>" } else { "<td>{count}, now excused</td>" }
+}
+
+fn turn_table(plan: Plan) -> Html {
+  var excuses = Set<(Text, Text)>()
+  for child in plan.class.children {
+    for job in child.excused_from {
+      excuses.add((as_seen(child.name), as_seen(plan.class.jobs[job].name)))
+    }
+  }
+
+  counts = tally(plan)
   var rows = List<Html>()
-  for at, child in plan.class.children {
+  for child, name in counts.children {
     var cells = List<Html>(), total = 0
-    for job, details in plan.class.jobs {
-      if details.is_for_adults { continue }
-      count = counts.get((at, job)) else 0
-      cells.push(if child.excused_from.has(job) { "<td>excused</td>" } else { "<td>{count}</td>" })
+    for job, _ in counts.jobs {
+      count = counts.turns.get((child, job)) else 0
+      cells.push(turn_cell(count, excuses.has((child, job))))
       total += count
     }
 
-    rows.push("<tr><th>{child.name}</th>{cells}<td>{total}</td></tr>\n")
+    rows.push("<tr><th>{name}</th>{cells}<td>{total}</td></tr>\n")
   }
 
-  headings: List<Html> =
-    plan.class.jobs.filter(job => not job.is_for_adults).map(job => "<th>{job.name}</th>")
+  headings: List<Html> = counts.jobs.values().map(job => "<th>{job}</th>")
   "<table><thead><tr><th>Child</th>{headings}<th>In all</th></tr></thead>\n{rows}</table>"
 }
 
@@ -53,7 +98,7 @@ pub fn render(plan: Plan) -> Html {
     <h2>Out of class</h2>
     <table>
     <thead><tr><th>Days</th><th>Host</th><th>To print</th></tr></thead>
-    {plan.stays.map(stay => stay_row(plan, stay))}</table>
+    {summary.rows(plan).map(row => stay_row(row))}</table>
     <h2>Turns</h2>
     {turn_table(plan)}
     </section>

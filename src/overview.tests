@@ -1,4 +1,4 @@
-import ./reading { planned, words_of }
+import ./reading { planned, revised, words_of }
 
 const class = """
   pet: Biscuit
@@ -38,4 +38,34 @@ test "the overview has the warnings, the stays and each child's turns" {
     Ada | 4 | excused | 4 |
     Bo | 3 | 2 | 5 |
     """
+}
+
+test "after a revision it has the past stays and real turns, but only warnings from then on" {
+  changed = class
+    .replace("2027-01-25", "2027-01-26")
+    .replace("job: Clean", "job: Scrub")
+    .replace("from: Clean", "from: Feed")
+    .replace("child: Bo", "child: Cy")
+  expect words_of(render(revised(planned(class), changed, "2027-01-25"))) == """
+    For Ms Rivera
+    Care plan for Biscuit, Fri 15 Jan 2027 to Tue 26 Jan 2027
+    Ms Rivera has the school days. Nothing is arranged after Tue 26 Jan 2027.
+    Weekly job charts
+    Out of class
+    Days | Host | To print |
+    Sat 16 Jan 2027 to Sun 17 Jan 2027 | Mr Kim | Letter and pack |
+    Sat 23 Jan 2027 to Sun 24 Jan 2027 | UNCOVERED | Letter and pack |
+    Turns
+    Child | Feed | Scrub | Clean | In all |
+    Ada | 4, now excused | 1 | 0 | 5 |
+    Cy | 2 | 0 | 0 | 2 |
+    Bo | 2 | 0 | 2 | 4 |
+    """
+}
+
+test "the teacher is warned if a past host is away on the day that they're to return" {
+  changed = class.replace("away: 2027-01-24", "away: 2027-01-15 to 2027-01-18")
+  warning = "Mr Kim is away on Mon 18 Jan 2027, but is asked to return Biscuit to school that day."
+  expect summary.warnings(revised(planned(class), changed, "2027-01-18")) == [warning]
+  expect summary.warnings(revised(planned(class), changed, "2027-01-19")).is_empty()
 }

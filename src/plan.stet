@@ -3,7 +3,7 @@
 
 import time { Date }
 import ./classroom { Classroom, Job, Quantity, Supply }
-import ./diary { Adult, Diary, Task }
+import ./diary { Adult, Dates, Diary, Task }
 import ./hosting { Keeper }
 import ./packs { Portions }
 import ./schedule
@@ -235,6 +235,14 @@ pub fn Plan.named_days(self) -> List<diary.Day> {
     adult: @adult(day),
     tasks: @tasks(helpers, day),
   })
+}
+
+pub fn Plan.dates(self, stay: Stay) -> Dates {
+  Dates { first: @class.calendar.date(stay.days.first), last: @class.calendar.date(stay.days.last) }
+}
+
+pub fn Plan.host_name(self, stay: Stay) -> Text? {
+  stay.host.map(host => @class.families[host].name)
 }
 
 // One line of a packing list.

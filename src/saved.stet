@@ -35,8 +35,8 @@ fn letter_for(plan: Plan, stay: Stay) -> Letter {
   }
 
   Letter {
-    dates: Dates { first: calendar.date(stay.days.first), last: calendar.date(stay.days.last) },
-    host: stay.host.map(host => plan.class.families[host].name),
+    dates: plan.dates(stay),
+    host: plan.host_name(stay),
     clashes,
     page: letters.render(plan, stay).into_text(),
   }

@@ -2,18 +2,28 @@
 
 import unicode
 import ./calendar { Span }
+import ./diary { Dates }
 import ./handovers
-import ./hosting
+import ./hosting { Family }
+import ./names { as_seen }
 import ./plan { Plan }
 import ./stays { Stay }
 
 pub fn title(plan: Plan) -> Text {
   calendar = plan.class.calendar
-  "Care plan for {plan.class.pet}, {calendar.describe(Span { first: 0, last: calendar.size() - 1 })}"
+  first = plan.earlier.past.days.first()?.date else calendar.first
+  "Care plan for {plan.class.pet}, {Dates { first, last: calendar.date(calendar.size() - 1) }.describe()}"
 }
 
-pub fn host_name(plan: Plan, host: Size?) -> Text {
-  if host is some(at) { plan.class.families[at].name } else { "UNCOVERED" }
+// One line of the table of stays. `host` is none if the stay is uncovered.
+pub data Row { dates: Dates, host: Text? }
+
+pub fn Row.host_name(self) -> Str { @host else "UNCOVERED" }
+
+// Returns a row for each stay, including those in the past.
+pub fn rows(plan: Plan) -> List<Row> {
+  plan.earlier.past.letters.map(letter => Row { dates: letter.dates, host: letter.host })
+    + plan.stays.map(stay => Row { dates: plan.dates(stay), host: plan.host_name(stay) })
 }
 
 // Joins days that follow each other into spans. The days have to be in order.
@@ -42,6 +52,19 @@ fn uncovered_warning(plan: Plan, stay: Stay) -> Text {
   "UNCOVERED: {calendar.describe(stay.days)}. No host is free {when}."
 }
 
+fn away_warning(plan: Plan, family: Family, day: Int, errand: Str) -> Text {
+  "{family.name} is away on {plan.class.calendar.short_date(day)}, but is asked to {errand} that day."
+}
+
+// A stay that's in the past may still end with a trip on the day that the plan is revised from.
+fn return_warning(plan: Plan) -> Text? {
+  eve = try plan.earlier.past.days.last()
+  :host(name) = eve.adult else return none
+  family = try plan.class.families.first_where(family => as_seen(family.name) == as_seen(name))
+  if not family.is_away(0) { return none }
+  away_warning(plan, family, 0, "return {plan.class.pet} to school")
+}
+
 // A host is free on each day of the stay, but may be away on the day before it or the day after.
 fn away_warnings(plan: Plan, stay: Stay) -> List<Text> {
   proved require plan.stays.has(stay)
@@ -67,10 +90,7 @@ fn away_warnings(plan: Plan, stay: Stay) -> List<Text> {
 
   var found = List<Text>()
   for (trip, errand) in trips {
-    if family.is_away(trip.day) {
-      date = plan.class.calendar.short_date(trip.day)
-      found.push("{family.name} is away on {date}, but is asked to {errand} that day.")
-    }
+    if family.is_away(trip.day) { found.push(away_warning(plan, family, trip.day, errand)) }
   }
 
   found
@@ -84,6 +104,7 @@ pub fn warnings(plan: Plan) -> List<Text> {
 
   var found =
     plan.stays.filter(stay => stay.host is none).map(stay => uncovered_warning(plan, stay))
+  if return_warning(plan) is some(warning) { found.push(warning) }
   for stay in plan.stays { found.append(away_warnings(plan, stay)) }
   for at, job in plan.class.jobs {
     if plan.turns.any(turn => turn.chore.job == at and turn.child is none) {
@@ -100,17 +121,13 @@ pub fn closing(plan: Plan) -> Text {
 }
 
 pub fn text(plan: Plan) -> Text {
-  var rows: List<List<Text>> = [["Out of class", "Days", "Host"]]
-  for stay in plan.stays {
-    rows.push([
-      plan.class.calendar.describe(stay.days),
-      "{stay.days.size()}",
-      host_name(plan, stay.host),
-    ])
+  var cells: List<List<Text>> = [["Out of class", "Days", "Host"]]
+  for row in rows(plan) {
+    cells.push([row.dates.describe(), "{row.dates.size()}", row.host_name()])
   }
 
   var lines: List<Text> = [title(plan), ""]
-  if rows.size > 1 { lines.push(unicode.format_table(rows, [:left, :right])) }
+  if cells.size > 1 { lines.push(unicode.format_table(cells, [:left, :right])) }
   lines.append(warnings(plan))
   lines.push(closing(plan))
   lines.join("\n") + "\n"
