@@ -1,0 +1,62 @@
+import ./reading { planned, revised }
+import ./saved { Saved }
+
+const class = """
+  pet: Biscuit
+  teacher: Ms Rivera
+  first day: 2027-01-11
+  last day: 2027-01-25
+  reserve: 1 day
+  job: Feed
+    gap: 1 day
+  child: Ada
+  host: Mr Kim
+
+  """
+
+fn listed(before: Str, after: Str, from: Str = "2027-01-18") -> Text {
+  earlier = planned(before)
+  lines(between(Saved(earlier).diary, Saved(revised(earlier, after, from)).diary)).join("\n")
+}
+
+test "a change that's only to the past is no change" {
+  expect listed(class, class + " away: 2027-01-16\nclosed: 2027-01-12")
+    == "No letter or chart has changed."
+}
+
+test "a plan that ends sooner has its letters withdrawn and its charts taken down" {
+  expect listed(class, class.replace("2027-01-25", "2027-01-22")) == """
+    Withdraw the letter to Mr Kim for Sat 23 Jan 2027 to Sun 24 Jan 2027.
+    Take down the chart for Mon 25 Jan 2027.
+    Print the chart for Mon 18 Jan 2027 to Fri 22 Jan 2027.
+    """
+}
+
+test "a plan that ends later has new letters and charts, and a longer last week" {
+  expect listed(class, class.replace("2027-01-25", "2027-02-01")) == """
+    Send the letter to Mr Kim for Sat 30 Jan 2027 to Sun 31 Jan 2027.
+    Print the chart for Mon 25 Jan 2027 to Sun 31 Jan 2027.
+    Print the chart for Mon 1 Feb 2027.
+    """
+}
+
+test "a host whose name is retyped is sent the letter again, and it isn't withdrawn" {
+  expect listed(class, class.replace("Mr Kim", "Mr KIM")) == """
+    Send the letter to Mr KIM for Sat 23 Jan 2027 to Sun 24 Jan 2027.
+    Print the chart for Mon 18 Jan 2027 to Sun 24 Jan 2027.
+    """
+}
+
+test "an uncovered stay's letter is neither sent nor withdrawn" {
+  nobody = class.replace("host: Mr Kim", "")
+  expect listed(nobody, nobody + "contact: The vet") == "No letter or chart has changed."
+  expect listed(nobody, class) == """
+    Send the letter to Mr Kim for Sat 23 Jan 2027 to Sun 24 Jan 2027.
+    Print the chart for Mon 18 Jan 2027 to Sun 24 Jan 2027.
+    """
+}
+
+test "a new name for the pet leaves the earlier letters and charts alone" {
+  expect listed(class, class.replace("Biscuit", "Crumb"), "2027-01-25")
+    == "Print the chart for Mon 25 Jan 2027."
+}
