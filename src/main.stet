@@ -1,16 +1,22 @@
 // pet-calendar example
 // pet-calendar plan FILE [--out DIR]
+// pet-calendar revise FILE SAVED --from DATE [--out DIR]
 
 import cli
 import error
 import io
+import time { Date }
+import ./calendar { short_form }
+import ./changes
 import ./charts
 import ./class_file
+import ./classroom { Classroom }
 import ./folder { Document }
 import ./letters
 import ./outline { Mistake }
 import ./overview
 import ./plan { Plan }
+import ./revision
 import ./saved { Saved }
 import ./summary
 
@@ -20,13 +26,21 @@ data Options { command: Command }
 type Command =
   | example                       // print a class file to start from
   | plan(file: cli.File, Output)  // say who has the hamster on the days when school is closed
+  // change a saved plan from a date, and keep what still works
+  | revise(file: cli.File, saved: cli.File, Revising)
 
 data Output {
   out: cli.File?,  // write the pages to print in this folder, in place of an earlier plan's
 }
 
+data Revising {
+  from: Date,      // the first school day that may change, such as 2027-01-19
+  out: cli.File?,  // write the pages to print in this folder, which may be SAVED
+}
+
 Options is cli.Cli { command as "COMMAND" }
 Output is cli.Cli { out as "--out DIR" }
+Revising is cli.Cli { from as "--from DATE", out as "--out DIR" }
 
 table Outcome | exit_code: u8 {
   done        | 0
@@ -42,7 +56,7 @@ fn located(file: cli.File, mistake: Mistake) -> Text {
   "{place}: {mistake.message}"
 }
 
-fn read_plan(file: cli.File) -> Plan {
+fn read_class(file: cli.File) -> Classroom {
   {
     lines = outline.read(io.read_text(file.path()))
     class = class_file.read(lines)
@@ -50,7 +64,7 @@ fn read_plan(file: cli.File) -> Plan {
       io.print_error(located(file, warning))
     }
 
-    Plan(class)
+    class
   } catch e {
     message = match e {
       Mistake(mistake) => located(file, mistake)
@@ -61,12 +75,48 @@ fn read_plan(file: cli.File) -> Plan {
   }
 }
 
-fn documents(made: Plan) -> List<Document> {
+fn read_plan(file: cli.File) -> Plan { Plan(read_class(file)) }
+
+fn read_saved(source: cli.File) -> Saved {
+  text = io.read_text("{source.path()}/{folder.saved_name}") catch e {
+    fail Failure {
+      outcome: :bad_input,
+      message: "{source}: there's no readable plan here: {folder.saved_name}: {e.reason}",
+    }
+  }
+
+  saved.decode(text) else fail Failure {
+    outcome: :bad_input,
+    message: "{source}: there's no readable plan here: {folder.saved_name} is damaged, or is from a later version",
+  }
+}
+
+fn read_revision(file: cli.File, earlier: Saved, from: Date) -> Plan {
+  class = read_class(file)
+  revision.revise(class, earlier, from) catch refusal {
+    message = match refusal {
+      :first_day_changed => "{file}: the first day has changed. The saved plan's is {short_form(earlier.diary.days[0].date)}"
+      :no_school_in_class_file => "--from: {short_form(from)} isn't a school day in {file}"
+      :no_school_in_saved_plan => "--from: {short_form(from)} isn't a school day in the saved plan"
+    }
+
+    fail Failure { outcome: :bad_input, message }
+  }
+}
+
+fn documents(made: Plan, to_do: [Text]) -> List<Document> {
   // Each stay's letter is saved under the date on which the stay starts.
-  claim result.size == 3 + made.stays.size
+  claim result.size == 3 + made.earlier.past.letters.size + made.stays.size
   claim every at, stay in made.stays {
-    result[3 + at].name == folder.letter_name(made.class.calendar.date(stay.days.first))
-      and result[3 + at].contents == letters.render(made, stay).text()
+    page = result[3 + made.earlier.past.letters.size + at]
+    page.name == folder.letter_name(made.class.calendar.date(stay.days.first))
+      and page.contents == letters.render(made, stay).text()
+  }
+
+  // An earlier letter is saved again word for word.
+  claim every at, letter in made.earlier.past.letters {
+    result[3 + at].name == folder.letter_name(letter.dates.first)
+      and result[3 + at].contents == letter.page
   }
 
   // No page is saved over another.
@@ -76,7 +126,7 @@ fn documents(made: Plan) -> List<Document> {
 
   record = Saved(made)
   var pages: List<Document> = [
-    Document { name: folder.overview_name, contents: overview.render(made).into_text() },
+    Document { name: folder.overview_name, contents: overview.render(made, to_do).into_text() },
     Document { name: folder.charts_name, contents: charts.render(made).into_text() },
     Document { name: folder.saved_name, contents: record.encode() },
   ]
@@ -88,8 +138,8 @@ fn documents(made: Plan) -> List<Document> {
   pages
 }
 
-fn write_pages(made: Plan, out: cli.File) {
-  folder.save(out.path(), documents(made)) catch e {
+fn write_pages(made: Plan, to_do: [Text], out: cli.File) {
+  folder.save(out.path(), documents(made, to_do)) catch e {
     reason = match e {
       folder.NotOurs(found) =>
         "it holds \"{found.name}\", which isn't part of a plan. Move that, or name a new folder"
@@ -115,6 +165,17 @@ fn run(command: Command) -> Outcome {
     }
   }
 
+  // So does a revision, whose plan has just the days from the date.
+  claim if succeeds and command is :revise(_, _, _) {
+    any read_revision(_, _, _) returned made {
+      result == if made.keepers.has(:nobody) { Outcome.uncovered } else { Outcome.done }
+    }
+  }
+
+  // A revision writes nothing if it's refused, or without --out.
+  claim if command is :revise(_, _, options) and options.out is none { folder.save never called }
+  claim before write_pages(_, _, _) { read_plan(_) returned _ or read_revision(_, _, _) returned _ }
+
   // Files are only changed by way of the check for the teacher's own.
   claim never uses files except [io.read_text, folder.save]
 
@@ -125,8 +186,16 @@ fn run(command: Command) -> Outcome {
     }
     :plan(file, output) => {
       made = read_plan(file)
-      if output.out is some(out) { write_pages(made, out) }
+      if output.out is some(out) { write_pages(made, [], out) }
       print(summary.text(made))
+      if made.is_covered() { :done } else { :uncovered }
+    }
+    :revise(file, source, options) => {
+      earlier = read_saved(source)
+      made = read_revision(file, earlier, options.from)
+      to_do = changes.lines(changes.between(earlier.diary, Saved(made).diary))
+      if options.out is some(out) { write_pages(made, to_do, out) }
+      print(summary.text(made) + to_do.join("\n") + "\n")
       if made.is_covered() { :done } else { :uncovered }
     }
   }

@@ -86,7 +86,9 @@ fn turn_table(plan: Plan) -> Html {
   "<table><thead><tr><th>Child</th>{headings}<th>In all</th></tr></thead>\n{rows}</table>"
 }
 
-pub fn render(plan: Plan) -> Html {
+// `to_do` has what a revision says about the letters and charts.
+pub fn render(plan: Plan, to_do: [Text] = []) -> Html {
+  reminders: List<Html> = to_do.map(line => "<p>{line}</p>\n")
   warnings: List<Html> =
     summary.warnings(plan).map(warning => "<p class='uncovered'>{warning}</p>\n")
   page.whole(summary.title(plan), """
@@ -94,7 +96,7 @@ pub fn render(plan: Plan) -> Html {
     {page.header("For {plan.class.teacher}", summary.title(plan))}
     {warnings}
     <p>{summary.closing(plan)}</p>
-    <p><a href="./{folder.charts_name}">Weekly job charts</a></p>
+    {reminders}<p><a href="./{folder.charts_name}">Weekly job charts</a></p>
     <h2>Out of class</h2>
     <table>
     <thead><tr><th>Days</th><th>Host</th><th>To print</th></tr></thead>

@@ -28,6 +28,14 @@ echo 'closed: next Tuesday' | cat class.txt - > mistake.txt
 expect_exit 2 "$PROGRAM" plan mistake.txt --out spring
 diff -r spring again
 
+# A revision can replace the folder that it reads, and a second one changes nothing.
+{ sed 's/2027-02-18 to 2027-02-28/2027-02-18/' class.txt; echo '  away: 2027-02-27'; } > changed.txt
+expect_exit 0 "$PROGRAM" revise changed.txt again --from 2027-02-01 --out again
+grep -q '^Withdraw the letter to Mei Chen for Sat 27 Feb' out
+cmp spring/letter-2027-01-16.html again/letter-2027-01-16.html
+expect_exit 0 "$PROGRAM" revise changed.txt again --from 2027-02-02
+grep -q '^No letter or chart has changed' out
+
 # An uncovered plan is still written.
 sed '/^host: Tom/,$d' class.txt > short.txt
 expect_exit 1 "$PROGRAM" plan short.txt --out spring

@@ -17,3 +17,12 @@ start=$(date +%s)
 "$PROGRAM" plan class.txt --out pages > summary
 echo "ten years took $(( $(date +%s) - start )) s"
 [ "$(ls pages | wc -l)" -eq "$(( $(grep -c 'Host [0-9]' summary) + 3 ))" ]
+
+# Half-way through, a family and a child leave.
+sed '/^host: Host 7$/,+1d; /^child: Child 7$/,+1d' class.txt > changed.txt
+start=$(date +%s)
+"$PROGRAM" revise changed.txt pages --from 2032-01-14 --out pages > summary
+echo "revising them took $(( $(date +%s) - start )) s"
+grep -q '^Withdraw the letter to Host 7 ' summary
+[ "$(grep '^Withdraw' summary | grep -vc 'Host 7 ')" -eq 0 ]
+"$PROGRAM" revise changed.txt pages --from 2033-03-02 | grep -q '^No letter or chart has changed'
