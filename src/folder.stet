@@ -47,7 +47,8 @@ fn check_is_ours(folder: Path) {
   }
 }
 
-pub fn save(folder: Path, documents: [Document]) {
+// No other run can replace the folder between the call of `last_check` and the end of the save.
+pub fn save<E>(folder: Path, documents: [Document], last_check: fn() fails E) {
   // A folder is only replaced once it's been found to hold nothing of the teacher's own.
   claim before file_trees.save_tree_with(replaced, _, _) { check_is_ours(replaced) returned _ }
 
@@ -60,6 +61,7 @@ pub fn save(folder: Path, documents: [Document]) {
   }
 
   file_trees.save_tree_with(folder, options, tree => {
+    last_check()
     for document in documents {
       tree.add_file(document.name, fill: add => add(document.contents))
     }

@@ -138,9 +138,19 @@ fn documents(made: Plan, to_do: [Text]) -> List<Document> {
   pages
 }
 
-fn write_pages(made: Plan, to_do: [Text], out: cli.File) {
-  folder.save(out.path(), documents(made, to_do)) catch e {
+// Another run changed the saved plan while this one was revising it.
+data Overtaken {}
+
+fn still_holds(source: cli.File, earlier: Saved) -> Bool {
+  (read_saved(source) == earlier) catch _ { false }
+}
+
+fn write_pages(made: Plan, to_do: [Text], out: cli.File, is_current: fn() -> Bool) {
+  folder.save(out.path(), documents(made, to_do), () => if not is_current() {
+    fail Overtaken {}
+  }) catch e {
     reason = match e {
+      Overtaken(_) => "another run was busy with the saved plan. Try again"
       folder.NotOurs(found) =>
         "it holds \"{found.name}\", which isn't part of a plan. Move that, or name a new folder"
       io.Error(cause) => "{cause.reason}"
@@ -174,7 +184,9 @@ fn run(command: Command) -> Outcome {
 
   // A revision writes nothing if it's refused, or without --out.
   claim if command is :revise(_, _, options) and options.out is none { folder.save never called }
-  claim before write_pages(_, _, _) { read_plan(_) returned _ or read_revision(_, _, _) returned _ }
+  claim before write_pages(_, _, _, _) {
+    read_plan(_) returned _ or read_revision(_, _, _) returned _
+  }
 
   // Files are only changed by way of the check for the teacher's own.
   claim never uses files except [io.read_text, folder.save]
@@ -186,7 +198,7 @@ fn run(command: Command) -> Outcome {
     }
     :plan(file, output) => {
       made = read_plan(file)
-      if output.out is some(out) { write_pages(made, [], out) }
+      if output.out is some(out) { write_pages(made, [], out, () => true) }
       print(summary.text(made))
       if made.is_covered() { :done } else { :uncovered }
     }
@@ -194,7 +206,10 @@ fn run(command: Command) -> Outcome {
       earlier = read_saved(source)
       made = read_revision(file, earlier, options.from)
       to_do = changes.lines(changes.between(earlier.diary, Saved(made).diary))
-      if options.out is some(out) { write_pages(made, to_do, out) }
+      if options.out is some(out) {
+        write_pages(made, to_do, out, () => still_holds(source, earlier))
+      }
+
       print(summary.text(made) + to_do.join("\n") + "\n")
       if made.is_covered() { :done } else { :uncovered }
     }

@@ -598,3 +598,22 @@ test "a revision that's refused says why, and writes nothing" with scenarios {
     expect read_file("later/plan.json") == before
   })
 }
+
+test "whatever fails, a folder that's revised holds the old plan or the new one" with scenarios {
+  set_time_limit(120s)
+  with_earlier_plan(
+    () => check_all_or_nothing("revise class.txt spring --from 2027-01-12 --out spring")
+  )
+}
+
+test "of two revisions at once, neither undoes the other unseen" with scenarios {
+  set_time_limit(120s)
+  with_earlier_plan(() => {
+    write_file("other.txt", (read_file("earlier.txt") else "").replace("Priya Patel", "Nina Silva"))
+    check_concurrent(
+      "revise class.txt spring --from 2027-01-13 --out spring",
+      "revise other.txt spring --from 2027-01-12 --out spring",
+      busy: ["busy"],
+    )
+  })
+}
