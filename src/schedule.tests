@@ -53,3 +53,19 @@ test "hosts get the fewest big cleanings possible, on every calendar of twelve d
     }
   }
 }
+
+test "placing a big cleaning again from a later school day doesn't move it" {
+  for pattern in 0..1024 {
+    days = "S{pattern.to_radix(2, 10).replace("1", "S").replace("0", ".")}S"
+    for gap in 1..=7 {
+      for last_done in -gap..0 {
+        jobs = placed(gap, last_done, true, days)
+        for from, day in days.bytes {
+          if day != 'S' { continue }
+          latest = jobs[..from].find_last('x') else last_done
+          expect placed(gap, latest - from, true, days[from..]) == jobs[from..]
+        }
+      }
+    }
+  }
+}

@@ -1,0 +1,309 @@
+// Revises made-up classes several times running, and checks each result against a slow model of
+// the rules. A day is counted from the first day of term.
+
+import time
+import ./changes
+import ./charts
+import ./diary { Day }
+import ./plan { Plan }
+import ./reading { planned, revised }
+import ./saved { Saved }
+import ./sketches { Count, Days, Excuses, Host, Job, Sketch }
+
+type Place = Int where 0 <= it <= 2
+
+type Edit =
+  | cancel(Place, Days)
+  | add_host
+  | drop_host
+  | close(Days)
+  | reopen
+  | move_end(sketches.Day)
+  | change_job(Place, Job)
+  | change_children(Excuses)
+  | change_reserve(Count)
+
+type Step { edit_made: Edit, from: sketches.Day }
+type Steps = List<Step> where 1 <= it.size <= 4
+
+fn edited(take sketch: Sketch, change: Edit) -> Sketch {
+  var next = sketch, hosts: List<Host> = next.hosts
+  match change {
+    :cancel(host, days) => if host < hosts.size { hosts[host].away.push(days) }
+    :add_host => if hosts.size < 3 { hosts.push(Host { free: [], away: [] }) }
+    :drop_host => _ = hosts.pop()
+    :close(days) => next.closed.push(days)
+    :reopen => _ = next.closed.pop()
+    :move_end(shorter_by) => next.shorter_by = shorter_by
+    :change_job(at, job) => next.jobs[at] = job
+    :change_children(excuses) => next.is_excused = excuses
+    :change_reserve(days) => next.reserve = days
+  }
+
+  Sketch { ..next, hosts }
+}
+
+// A plan, with the class that each of its days was last planned or kept for.
+type Term { plan: Plan, days: List<Day>, classes: List<Sketch> }
+
+fn Term.new(take plan: Plan, past: [Sketch], sketch: Sketch) -> Term {
+  days = Saved(plan).diary.days
+  Term { classes: List.filled_by(days.size, day => past.get(day) else sketch), plan, days }
+}
+
+fn Term.is_open(self, day: Int) -> Bool { @days.get(day)?.adult is some(:teacher(_)) }
+
+fn Term.host(self, day: Int) -> Int? {
+  :host(name) = try @days.get(day)?.adult else return none
+  name.trim_prefix("Host").to_int()
+}
+
+fn Term.is_due(self, job: Int, day: Int) -> Bool {
+  @days[day].tasks.any(task => task.job == "Job{job}")
+}
+
+// Returns each turn from `from` as its day, job and child.
+fn Term.turns(self, from: Int) -> List<(Int, Int, Int)> {
+  var found = List<(Int, Int, Int)>()
+  for day in from..@days.size {
+    for task in @days[day].tasks {
+      name = task.child else continue
+      found.push((day, number_in(task.job), number_in(name)))
+    }
+  }
+
+  found
+}
+
+fn number_in(name: Str) -> Int { Int(name[name.size - 1] - '0') }
+
+fn check_gaps(sketch: Sketch, term: Term, from: Int) {
+  for at, job in sketch.jobs {
+    var latest = job.last_done(), last_open = 0
+    for day in 0..term.days.size {
+      deadline = max(latest + job.gap(), from)
+      if term.is_open(day) { last_open = day }
+      if term.is_due(at, day) { latest = day }
+      if day < from { continue }
+
+      expect if latest == day { job.is_big or day == deadline } else { day < deadline }
+      expect latest != day or not job.is_big or day == last_open or day - last_open >= job.gap()
+    }
+  }
+}
+
+fn days_from(first: Int, end: Int) -> List<Int> { List.filled_by(end - first, at => first + at) }
+
+fn still_works(sketch: Sketch, before: Term, first: Int, end: Int) -> Bool {
+  before.is_open(first - 1) and before.is_open(end) and days_from(first, end).all(day => {
+    at = before.host(day) else return false
+    host = sketch.hosts.get(at) else return false
+    host.is_free(day)
+      and [day - 1, day + 1].all(
+        beside => not host.is_away(beside) or before.classes[day].hosts[at].is_away(beside)
+      )
+  })
+}
+
+fn expected_hosts(sketch: Sketch, before: Term, from: Int) -> List<Int?> {
+  size = sketch.last_day() + 1
+  closed = days_from(0, size)
+    .filter(day => not if day < from { before.is_open(day) } else { sketch.is_open(day) })
+  var hosts = List.filled_by(size, day => if day < from { before.host(day) } else { none })
+  var to_arrange = List<(Int, Int)>()
+  for first in closed.filter(day => day > from and not closed.has(day - 1)) {
+    var end = first
+    while closed.has(end) { end += 1 }
+    if still_works(sketch, before, first, end) {
+      for day in first..end { hosts[day] = before.host(day) }
+    } else if days_from(first, end).all(day => sketch.hosts.any(host => host.is_free(day))) {
+      to_arrange.push((first, end))
+    }
+  }
+
+  for (start, end) in to_arrange {
+    var first = start
+    while first < end {
+      var ranking = List<(Int, Int, Int, Int, Int, Int)>()
+      for at, host in sketch.hosts {
+        var stop = first
+        while stop < end and host.is_free(stop) { stop += 1 }
+        clashes = [first - 1, stop].count(day => host.is_away(day))
+        had = days_from(first, stop).count(day => before.host(day) == at)
+        hosted = hosts.count(other => other == at)
+        ranking.push((-stop, clashes, -had, hosted, closed.count(day => host.is_free(day)), at))
+      }
+
+      best = ranking.sorted()[0]
+      for day in first..-best.0 { hosts[day] = best.5 }
+      first = -best.0
+    }
+  }
+
+  hosts
+}
+
+fn check_turns(sketch: Sketch, before: Term, after: Term, from: Int) {
+  var chores = List<(Int, Int)>()
+  for day in from..after.days.size {
+    for at, job in sketch.jobs {
+      if after.is_due(at, day)
+          and sketch.is_open(day)
+          and not job.is_for_adults
+          and sketch.is_excused.any(excuses => not excuses[at]) {
+        chores.push((day, at))
+      }
+    }
+  }
+
+  turns = after.turns(from)
+  expect turns.map(turn => (turn.0, turn.1)) == chores
+  expect turns.all(((_, job, child)) => not sketch.is_excused[child][job])
+  if before.classes[from..].all(class => class.is_excused == sketch.is_excused)
+      and before.turns(from).map(turn => (turn.0, turn.1)) == chores {
+    expect turns == before.turns(from)
+    return
+  }
+
+  real = List.filled_by(
+    sketch.is_excused.size,
+    child => before.turns(0).count(turn => turn.0 < from and turn.2 == child),
+  )
+  counts = List.filled_by(
+    real.size,
+    child => max(real[child], (real.max() else 0) - 1) + turns.count(turn => turn.2 == child),
+  )
+  for a, count in counts {
+    for b, excuses in sketch.is_excused {
+      could_stand_in = turns.all(turn => turn.2 != a or not excuses[turn.1])
+      expect not could_stand_in or count <= counts[b] + 1
+    }
+  }
+}
+
+// A letter to a host, or a chart, as it's printed. `name` is how the teacher is told of it.
+type Sheet { name: Text, first: Int, last: Int, html: Text }
+
+fn Term.letters(self, sketch: Sketch) -> List<Sheet> {
+  Saved(@plan).diary.letters.filter_map(letter => {
+    first = time.days_between(@days[0].date, letter.dates.first)
+    last = time.days_between(@days[0].date, letter.dates.last)
+    name = "the letter to Host{try @host(first)} for {sketch.span(first, last)}"
+    Sheet { name, first, last, html: letter.page }
+  })
+}
+
+fn Term.charts(self, sketch: Sketch) -> List<Sheet> {
+  printed = charts.render(@plan).text().split_text("<section").list()[1..]
+  var sheets = List<Sheet>()
+  for monday in -sketch.weekday(0)..@days.size by 7 {
+    first = max(monday, 0)
+    last = min(monday + 6, @days.size - 1)
+    if not days_from(first, last + 1).any(day => @is_open(day)) { continue }
+    html = printed[sheets.size].trim()
+    sheets.push(Sheet { name: "the chart for {sketch.span(first, last)}", first, last, html })
+  }
+
+  expect sheets.size == printed.size
+  sheets
+}
+
+fn changes_between(before: Plan, after: Plan) -> List<changes.Change> {
+  changes.between(Saved(before).diary, Saved(after).diary)
+}
+
+fn check_sheets(sketch: Sketch, before: Term, after: Term, from: Int) {
+  (sent, post) = (before.letters(sketch), after.letters(sketch))
+  (pinned, wall) = (before.charts(sketch), after.charts(sketch))
+  expect (post + wall).filter(sheet => sheet.last < from)
+    == (sent + pinned).filter(sheet => sheet.last < from)
+
+  var lines = List<Text>()
+  for sheet in sent {
+    if not post.any(other => other.name == sheet.name) { lines.push("Withdraw {sheet.name}.") }
+  }
+
+  for sheet in post {
+    if not sent.has(sheet) { lines.push("Send {sheet.name}.") }
+  }
+
+  for sheet in pinned {
+    if not wall.any(other => other.first == sheet.first) { lines.push("Take down {sheet.name}.") }
+  }
+
+  for sheet in wall {
+    if not pinned.has(sheet) { lines.push("Print {sheet.name}.") }
+  }
+
+  if lines.is_empty() { lines.push("No letter or chart has changed.") }
+  expect changes.lines(changes_between(before.plan, after.plan)) == lines
+}
+
+fn check_nothing_more_changes(sketch: Sketch, term: Term, from: Int) {
+  for day in from..term.days.size {
+    if not sketch.is_open(day) { continue }
+    again = revised(term.plan, sketch.file(), sketch.date(day))
+    expect Saved(again) == Saved(term.plan)
+  }
+}
+
+fn check(take first: Sketch, steps: [Step]) {
+  var sketch = first
+  var term = Term(planned(sketch.file()), [], sketch)
+  for step in steps {
+    sketch = edited(sketch, step.edit_made)
+    var from = min(step.from, sketch.last_day())
+    while not (sketch.is_open(from) and term.is_open(from)) { from -= 1 }
+
+    after = Term(revised(term.plan, sketch.file(), sketch.date(from)), term.classes[..from], sketch)
+    expect after.days[..from] == term.days[..from]
+    expect days_from(from, after.days.size).all(day => after.is_open(day) == sketch.is_open(day))
+    expect List.filled_by(after.days.size, day => after.host(day))
+      == expected_hosts(sketch, term, from)
+    check_gaps(sketch, after, from)
+    check_turns(sketch, term, after, from)
+    check_sheets(sketch, term, after, from)
+    check_nothing_more_changes(sketch, after, from)
+    term = after
+  }
+}
+
+test "revisions keep the rules" (sketch: Sketch, steps: Steps) {
+  set_time_limit(120s)
+  check(sketch, steps)
+}
+
+// Four weeks from a Monday, with a long weekend that two families share.
+fn ordinary_class() -> Sketch {
+  daily = Job { waited: none, slack: 0, is_big: false, is_for_adults: false, uses: [] }
+  Sketch {
+    start: 0,
+    shorter_by: 0,
+    week: none,
+    closed: [Days { first: 17, more: 3 }],
+    reserve: 2,
+    jobs: [daily, Job { ..daily, slack: 2, is_big: true }, Job { ..daily, slack: 6, is_big: true }],
+    is_excused: [[false, false, false], [true, false, false], [false, false, false]],
+    hosts: [
+      Host { free: [], away: [Days { first: 20, more: 1 }] },
+      Host { free: [], away: [Days { first: 18, more: 1 }] },
+      Host { free: [Days { first: 5, more: 8 }], away: [] },
+    ],
+  }
+}
+
+// In a generated class, few breaks are covered and fewer are shared.
+test "revisions of an ordinary class keep the rules" (steps: Steps) {
+  set_time_limit(120s)
+  check(ordinary_class(), steps)
+}
+
+test "the rules are kept whichever day a family cancels, or school closes" {
+  set_time_limit(120s)
+  for first in 2..27 {
+    days = Days { first, more: 0 }
+    for edit_made in [Edit.cancel(0, days), :cancel(1, days), :cancel(2, days), :close(days)] {
+      check(ordinary_class(), [Step { edit_made, from: 9 }])
+    }
+  }
+}
