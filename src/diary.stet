@@ -51,3 +51,15 @@ pub fn Diary.before(self, date: Date) -> Diary {
     charts: @charts.filter(chart => chart.dates().first < date),
   }
 }
+
+// Each of the first `count` letters starts after all those before it.
+pub proof fn letters_are_in_order(diary: Diary, count: Int) {
+  require count <= diary.letters.size
+  claim every later in 0..count {
+    every earlier in 0..later {
+      diary.letters[earlier].dates.first < diary.letters[later].dates.first
+    }
+  }
+
+  if count > 0 { letters_are_in_order(diary, count - 1) }
+}

@@ -11,6 +11,7 @@ import ./changes
 import ./charts
 import ./class_file
 import ./classroom { Classroom }
+import ./diary
 import ./folder { Document }
 import ./letters
 import ./outline { Mistake }
@@ -131,6 +132,7 @@ fn documents(made: Plan, to_do: [Text]) -> List<Document> {
     Document { name: folder.saved_name, contents: record.encode() },
   ]
 
+  proof diary.letters_are_in_order(record.diary, record.diary.letters.size)
   for letter in record.diary.letters {
     pages.push(Document { name: folder.letter_name(letter.dates.first), contents: letter.page })
   }

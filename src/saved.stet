@@ -25,6 +25,8 @@ pub const opening = `{"generator":"pet-calendar",`
 
 fn letter_for(plan: Plan, stay: Stay) -> Letter {
   proved require plan.stays.has(stay)
+  claim result.dates.first == plan.class.calendar.date(stay.days.first)
+  claim result.page == letters.render(plan, stay).text()
 
   calendar = plan.class.calendar
   var clashes = List<Date>()
@@ -53,6 +55,17 @@ fn roster_of(plan: Plan) -> Roster {
 }
 
 pub fn Saved.new(plan: Plan) -> Saved {
+  // The past is saved as it came, and each stay's letter follows it.
+  claim result.diary.days.size == plan.earlier.past.days.size + plan.class.calendar.is_open.size
+  claim every at, day in plan.earlier.past.days { result.diary.days[at] == day }
+  claim result.diary.letters.size == plan.earlier.past.letters.size + plan.stays.size
+  claim every at, letter in plan.earlier.past.letters { result.diary.letters[at] == letter }
+  claim every at, stay in plan.stays {
+    letter = result.diary.letters[plan.earlier.past.letters.size + at]
+    letter.dates.first == plan.class.calendar.date(stay.days.first)
+      and letter.page == letters.render(plan, stay).text()
+  }
+
   past = plan.earlier.past
   var post = past.letters
   for stay in plan.stays { post.push(letter_for(plan, stay)) }

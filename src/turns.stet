@@ -39,7 +39,7 @@ spec fn turn_count(turns: [Turn], child: Int) -> Int {
 
 // The most turns that any of the first `children` children has had.
 spec fn most_turns(turns: [Turn], children: Int) -> Int {
-  claim result >= 0
+  claim 0 <= result <= turns.size
   claim every child in 0..children { turn_count(turns, child) <= result }
 
   if children <= 0 { return 0 }
@@ -85,13 +85,20 @@ fn starting_records(children: Size, past: [Turn]) -> List<Record> {
   claim every at, record in result { record.turns == starting_count(past, children, at) }
 
   var records = List.filled(children, Record {})
-  for turn in past {
+  for done, turn in past {
+    invariant every at, record in records { record.turns == turn_count(past[..done], at) }
+
     if turn.child is some(child) and child < children { records[child].add(turn.chore) }
   }
 
-  most = records.map(record => record.turns).max() else 0
-  for edit record in records { record.turns = max(record.turns, most - 1) }
-  records
+  var most = 0
+  for at, record in records {
+    invariant most == most_turns(past, at)
+
+    most = max(most, record.turns)
+  }
+
+  records.map(record => Record { ..record, turns: max(record.turns, most - 1) })
 }
 
 // Among children with equally few turns, the lowest rank goes next. That's one who has no other job
