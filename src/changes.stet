@@ -12,8 +12,22 @@ fn is_same_stay(a: Letter, b: Letter) -> Bool {
 // A week's first day never moves, since the plan's can't. Its last day can.
 fn is_same_week(a: Chart, b: Chart) -> Bool { a.dates().first == b.dates().first }
 
-fn reads_the_same(a: Chart, b: Chart) -> Bool {
-  is_same_week(a, b) and charts.sheet(a).text() == charts.sheet(b).text()
+fn has_stay(diary: Diary, letter: Letter) -> Bool {
+  diary.letters.any(other => is_same_stay(letter, other))
+}
+
+fn has_letter(diary: Diary, letter: Letter) -> Bool {
+  diary.letters.any(other => is_same_stay(letter, other) and letter.page == other.page)
+}
+
+fn has_week(diary: Diary, chart: Chart) -> Bool {
+  diary.charts.any(other => is_same_week(chart, other))
+}
+
+fn has_chart(diary: Diary, chart: Chart) -> Bool {
+  diary.charts.any(
+    other => is_same_week(chart, other) and charts.sheet(chart).text() == charts.sheet(other).text()
+  )
 }
 
 pub type Change =
@@ -22,33 +36,66 @@ pub type Change =
   | take_down(Dates)
   | print(Dates)
 
+spec fn is_needed(change: Change, before: Diary, after: Diary) -> Bool {
+  match change {
+    :withdraw(host, dates) => any letter in before.letters {
+      letter.host == host and letter.dates == dates and not has_stay(after, letter)
+    }
+    :send(host, dates) => any letter in after.letters {
+      letter.host == host and letter.dates == dates and not has_letter(before, letter)
+    }
+    :take_down(dates) => any chart in before.charts {
+      chart.dates() == dates and not has_week(after, chart)
+    }
+    :print(dates) => any chart in after.charts {
+      chart.dates() == dates and not has_chart(before, chart)
+    }
+  }
+}
+
 // Returns the changes kind by kind, each in date order.
 pub fn between(before: Diary, after: Diary) -> List<Change> {
+  // Each letter and chart that changed is listed.
+  claim every letter in before.letters {
+    if letter.host is some(host) and not has_stay(after, letter) {
+      result.has(:withdraw(host, letter.dates))
+    }
+  }
+
+  claim every letter in after.letters {
+    if letter.host is some(host) and not has_letter(before, letter) {
+      result.has(:send(host, letter.dates))
+    }
+  }
+
+  claim every chart in before.charts {
+    has_week(after, chart) or result.has(:take_down(chart.dates()))
+  }
+
+  claim every chart in after.charts {
+    has_chart(before, chart) or result.has(:print(chart.dates()))
+  }
+
+  // No other is.
+  claim every change in result { is_needed(change, before, after) }
+
   var found = List<Change>()
   for letter in before.letters {
     host = letter.host else continue
-    if not after.letters.any(other => is_same_stay(letter, other)) {
-      found.push(:withdraw(host, letter.dates))
-    }
+    if not has_stay(after, letter) { found.push(:withdraw(host, letter.dates)) }
   }
 
   for letter in after.letters {
     host = letter.host else continue
-    if not before.letters.any(other => is_same_stay(letter, other) and letter.page == other.page) {
-      found.push(:send(host, letter.dates))
-    }
+    if not has_letter(before, letter) { found.push(:send(host, letter.dates)) }
   }
 
   for chart in before.charts {
-    if not after.charts.any(other => is_same_week(chart, other)) {
-      found.push(:take_down(chart.dates()))
-    }
+    if not has_week(after, chart) { found.push(:take_down(chart.dates())) }
   }
 
   for chart in after.charts {
-    if not before.charts.any(other => reads_the_same(chart, other)) {
-      found.push(:print(chart.dates()))
-    }
+    if not has_chart(before, chart) { found.push(:print(chart.dates())) }
   }
 
   found

@@ -33,6 +33,10 @@ fn with_former_jobs(take jobs: List<Label>, saved: [Label]) -> List<Label> {
 // Returns a chart for each week that has a school day. Each is Monday to Sunday, cut short at the
 // plan's ends.
 pub fn list(plan: Plan) -> List<Chart> {
+  claim every chart in plan.earlier.past.charts {
+    chart.dates().last >= plan.class.calendar.first or result.has(chart)
+  }
+
   start = plan.class.calendar.first
   saved = plan.earlier.past.charts
   var charts = saved.filter(chart => chart.dates().last < start)

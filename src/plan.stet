@@ -218,6 +218,18 @@ fn Plan.adult(self, day: Size) -> Adult {
 }
 
 fn Plan.tasks(self, helpers: Map<Chore, Size>, day: Size) -> List<Task> {
+  // Each job that's due is there by name, with the name of the child whose turn it is.
+  claim every at, job in @class.jobs {
+    if @is_due[at][day] {
+      any task in result {
+        task.job == job.name and match helpers.get(Chore { day, job: at }) {
+          some(child) => child < @class.children.size and task.child == @class.children[child].name
+          none => task.child is none
+        }
+      }
+    }
+  }
+
   var tasks = List<Task>()
   for at, job in @class.jobs {
     if not @is_due[at][day] { continue }

@@ -14,12 +14,32 @@ import ./turns { Chore, Turn }
 
 pub type Refusal = first_day_changed | no_school_in_class_file | no_school_in_saved_plan
 
+fn is_due(job: Job, day: Day) -> Bool {
+  claim result == any task in day.tasks { as_seen(task.job) == as_seen(job.name) }
+
+  key = as_seen(job.name)
+  day.tasks.any(task => as_seen(task.job) == key)
+}
+
+// Returns the last day of `past` on which the job was due, or else its `last done`.
+fn last_due(job: Job, past: [Day]) -> Int {
+  claim result < past.size
+  claim if result < 0 { result == job.rhythm.last_done } else { is_due(job, past[result]) }
+  claim every at, day in past { at <= result or not is_due(job, day) }
+
+  past.find_last_where(day => is_due(job, day)) else job.rhythm.last_done
+}
+
 // Returns the job's rhythm from the day after `past`. If it's late by then, it's due on that day.
 fn resumed(job: Job, past: [Day]) -> Rhythm {
-  key = as_seen(job.name)
-  last_due = past.find_last_where(day => day.tasks.any(task => as_seen(task.job) == key))
-  last_done = (last_due else job.rhythm.last_done) - past.size
+  last_done = last_due(job, past) - past.size
   Rhythm { ..job.rhythm, last_done: max(last_done, -job.rhythm.gap) }
+}
+
+spec fn is_counted_from(moved: [Span], spans: [Span], start: Int) -> Bool {
+  moved.size == spans.size and every at, span in spans {
+    moved[at].first + start == span.first and moved[at].last + start == span.last
+  }
 }
 
 fn counted_from(spans: [Span], start: Size) -> List<Span> {
@@ -111,6 +131,47 @@ fn earlier_turns(class: Classroom, days: [Day], start: Size, may_keep: Bool) -> 
 }
 
 pub fn revise(class: Classroom, saved: Saved, from: Date) -> Plan {
+  spec offset = time.days_between(class.calendar.first, from)
+  claim succeeds
+    == (class.calendar.first == saved.diary.days[0].date
+      and 0 <= offset < min(class.calendar.is_open.size, saved.diary.days.size)
+      and class.calendar.is_open[offset]
+      and saved.diary.days[offset].adult is :teacher(_))
+
+  // The past comes from the saved plan alone, and only the days from the date are planned.
+  claim if succeeds {
+    result.earlier.past.days == saved.diary.days.filter(day => day.date < from)
+      and result.earlier.past.letters
+        == saved.diary.letters.filter(letter => letter.dates.first < from)
+      and result.earlier.past.charts
+        == saved.diary.charts.filter(chart => chart.dates().first < from)
+      and result.class.calendar.first == from
+      and result.class.calendar.is_open == class.calendar.is_open[offset..]
+  }
+
+  // A job's first deadline is one gap after it was last due, or the date itself if that has gone
+  // by.
+  claim if succeeds {
+    result.class.jobs.size == class.jobs.size and every at, job in class.jobs {
+      rhythm = result.class.jobs[at].rhythm
+      rhythm.gap == job.rhythm.gap
+        and rhythm.is_big == job.rhythm.is_big
+        and offset + rhythm.last_done + rhythm.gap
+          == max(last_due(job, saved.diary.days[..offset]) + job.rhythm.gap, offset)
+    }
+  }
+
+  // The excuses, the reserve and each family's dates are those of the class file.
+  claim if succeeds {
+    result.class.children == class.children
+      and result.class.reserve == class.reserve
+      and result.class.families.size == class.families.size
+      and every at, family in class.families {
+        is_counted_from(result.class.families[at].free, family.free, offset)
+          and is_counted_from(result.class.families[at].away, family.away, offset)
+      }
+  }
+
   days = saved.diary.days
   if class.calendar.first != days[0].date { fail Refusal.first_day_changed }
 

@@ -102,6 +102,8 @@ pub fn warnings(plan: Plan) -> List<Text> {
     every warning in away_warnings(plan, stay) { result.has(warning) }
   }
 
+  claim if return_warning(plan) is some(warning) { result.has(warning) }
+
   var found =
     plan.stays.filter(stay => stay.host is none).map(stay => uncovered_warning(plan, stay))
   if return_warning(plan) is some(warning) { found.push(warning) }
