@@ -19,9 +19,12 @@ to see and print the pages:
 | charts.html | the wall | a sheet for each school week, with a picture for each job and a name for each turn |
 | letter-DATE.html | a host | when to collect and return, the jobs due each day, and the portions to pack |
 
+The folder also has plan.json, which `revise` needs. It holds excuses and contact details, so don't
+hand it out.
+
 Each run replaces the whole folder, so no old letter is left in it, and any changes that you made to
-a page are lost. A folder that holds other files is refused. A change to the class file can move
-other hosts and turns too, so check the new plan against any letters that you've sent.
+a page are lost. A folder that holds other files is refused. `plan` always starts afresh, and may
+move any host or turn, so once you've sent letters, use `revise`.
 
 The exit code is 0 if every day has an adult, 1 if the plan was made but some days are UNCOVERED,
 2 for a mistake in the command or the class file, and 3 if the output couldn't be written. A plan
@@ -30,6 +33,28 @@ that exits with 0 can still have warnings.
 A family has a clash if it's `away` on the day before its stay, or on the day after. It can still be
 chosen, when nobody else can keep the hamster as long with fewer clashes. You then get a warning for
 each trip to collect, hand over or return the hamster that falls on a day when it's away.
+
+## Changing the plan in mid-term
+
+Change class.txt, and name the saved folder and the first school day that may change:
+
+    ./pet-calendar revise class.txt spring --from 2027-01-19 --out spring
+
+The days before that date stay as they were, and so do their letters and charts. After it, a break
+keeps its hosts if it still works, and the turns stay unless the children, their excuses or their
+jobs have changed. The output is as for `plan`, and ends with what you have to do:
+
+    Withdraw the letter to Priya Patel for Sat 23 Jan 2027 to Sun 24 Jan 2027.
+    Send the letter to Mei Chen for Sat 23 Jan 2027 to Sun 24 Jan 2027.
+    Print the chart for Mon 18 Jan 2027 to Sun 24 Jan 2027.
+
+The same lines are on the teacher's page. They compare the new plan with the saved one only, so act
+on them before you revise again. Leave out `--out` to see them without saving anything.
+
+Warnings and exit code 1 are only about days from the date. The exit code is 2, and nothing is
+written, if the folder has no readable plan, the first day has changed, or the date isn't a school
+day in both plans. A folder from before there was a plan.json can't be revised, so first run `plan`
+again with the class file that it was made from. NOTES.md has the rules in full.
 
 ## The class file
 
@@ -86,7 +111,8 @@ Keys in bold are required, and those marked + can be repeated.
 ## What's proved
 
 The proofs start from the class as it was read, and stop at the days, numbers and choices of person
-that the pages are written from. Within that, these hold for every class:
+that the pages are written from. Within that, these hold for every class. In a revision, they hold for
+the days from its date.
 
 - **Days.** The plan has every day from the first to the last. A day has school just if it's in the
   school week and isn't listed as closed. The calendar is only refused if it ends before it starts,
@@ -98,11 +124,13 @@ that the pages are written from. Within that, these hold for every class:
   is marked as uncovered. A day is only uncovered if no host is free on some day of the same break,
   and no break is covered in part.
 - **Clashes.** No stay goes to a family when another offered all of its days, and is away on fewer
-  of the two days beside it.
+  of the two days beside it, unless a revision keeps its break.
 - **Turns.** Each job that's due in class and isn't for adults has exactly one turn, and there are
   no others. It never goes to an excused child, and only goes to no child if all are excused. The
   charts look up that same child. No child gets two turns more than one who could have taken each of
-  their turns. Children with different excuses can be further apart.
+  their turns. Children with different excuses can be further apart. A revision either keeps every
+  saved turn, or is fair in that way when past turns are counted, with nobody starting more than one
+  behind.
 - **Stays.** Every closed day is in exactly one stay, and the stays are in order. Each has a letter
   among the pages to save, and no two pages have the same file name.
 - **Handovers.** A host collects at school on the school day just before the stay, and returns there
@@ -118,11 +146,23 @@ that the pages are written from. Within that, these hold for every class:
   portions.
 - **If the stay runs over.** The date is one gap after the job is last done, up to the end of the
   stay, and is always after the stay.
-- **Finishing.** Making the plan always ends, and can't crash unless memory runs out. A run that
-  prints its plan ends as "uncovered" just if a day is. Turning that into exit code 1 is only
-  tested.
+- **The past.** A revision takes the saved days, letters and charts from before its date, and plans
+  only the days after them. Those days and letters are saved again unchanged, and each chart that
+  ends before the date is still in the list of charts. A saved plan that has been read is only
+  refused for another first day, or a date that isn't a school day in both plans.
+- **Across the date.** A job's first deadline is one gap after it was last due in the saved days, or
+  else after `last done`. If that has gone by, it's the date itself.
+- **Kept breaks.** A break keeps its saved hosts if its dates are unchanged, and each host offers
+  their days and has no new clash. Finding the saved hosts and their clashes in the changed class
+  is only tested.
+- **What changed.** The list of changes has each host's letter and each chart that has gone, is new
+  or differs, and no other. Its words and order are only tested.
+- **Finishing.** Placing the jobs, turns and hosts always ends, and can't crash unless memory runs
+  out. A run that prints its plan ends as "uncovered" just if a day is. Turning that into exit code
+  1 is only tested.
 - **Saving.** A folder is only replaced after it has passed the check for the teacher's own files,
-  and the command changes files in no other way.
+  and the command changes files in no other way. A revision saves nothing if it's refused, or has no
+  `--out`.
 
 ## What's only tested
 
@@ -135,12 +175,18 @@ that the pages are written from. Within that, these hold for every class:
   first, and that hosts with equally few clashes take turns.
 - Which child goes next among those with equally few turns.
 - Which school day a big cleaning moves to, and that it isn't done needlessly often.
+- The rest of revising: reading plan.json, matching names, when turns stay as saved, the ties between
+  hosts, the chart for the week of the date, the count of real turns, the warning for a past host's
+  return, and that revising again changes nothing. Tests revise made-up classes up to four times
+  running, and check them against a slow model.
 - Which units are added up under "In all".
 - That the check on a folder finds the teacher's own files, and that a crash, a full disk or a
-  second run leaves the old pages or the new ones.
+  second run leaves the old pages or the new ones. A revision isn't saved if another run has changed
+  the saved plan since it was read.
 
-That reading the file and writing the pages can't crash isn't proved. Their lookups and sums are
-checked at run time, so a slip there would stop the program with a message.
+That reading the files, matching a saved plan to the class and writing the pages can't crash isn't
+proved. Their lookups and sums are checked at run time, so a slip there would stop the program with
+a message.
 
 How a browser lays the pages out isn't tested, so look at the print preview. A week with many jobs
 may not fit on one sheet.
