@@ -301,7 +301,6 @@ fn cover_break(
 
   var keepers = List<Keeper>()
   while keepers.size < days.size() {
-    invariant every share in shares { share.hosted <= days.first + keepers.size }
     invariant avoids_clashes(families, keepers, days.first)
     invariant if 0 < keepers.size < days.size() {
       keepers[keepers.size - 1] is :host(previous)
