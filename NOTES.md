@@ -101,5 +101,5 @@
   now has none. An uncovered stay's letter is never listed.
 - `revise` reads only plan.json in the saved folder, so it doesn't see changes made to a page by
   hand. A folder from before there was a plan.json can be replaced, but not revised.
-- A plan.json of 1 GiB or more, which takes centuries of school, can't be read back.
-- If another run changes the saved plan during a revision, the revision isn't saved, and exits with 3.
+- If another run changes the saved plan during a revision, the revision isn't saved, and exits
+  with 3.

@@ -111,8 +111,8 @@ Keys in bold are required, and those marked + can be repeated.
 ## What's proved
 
 The proofs start from the class as it was read, and stop at the days, numbers and choices of person
-that the pages are written from. Within that, these hold for every class. In a revision, they hold for
-the days from its date.
+that the pages are written from. Within that, these hold for every class. In a revision, they hold
+for the days from its date.
 
 - **Days.** The plan has every day from the first to the last. A day has school just if it's in the
   school week and isn't listed as closed. The calendar is only refused if it ends before it starts,
@@ -128,9 +128,9 @@ the days from its date.
 - **Turns.** Each job that's due in class and isn't for adults has exactly one turn, and there are
   no others. It never goes to an excused child, and only goes to no child if all are excused. The
   charts look up that same child. No child gets two turns more than one who could have taken each of
-  their turns. Children with different excuses can be further apart. A revision either keeps every
-  saved turn, or is fair in that way when past turns are counted, with nobody starting more than one
-  behind.
+  their turns. Children with different excuses can be further apart. A revision either gives each
+  turn to the child who had it, or is fair in that way when past turns are counted, with nobody
+  starting more than one behind.
 - **Stays.** Every closed day is in exactly one stay, and the stays are in order. Each has a letter
   among the pages to save, and no two pages have the same file name.
 - **Handovers.** A host collects at school on the school day just before the stay, and returns there
@@ -156,7 +156,7 @@ the days from its date.
   their days and has no new clash. Finding the saved hosts and their clashes in the changed class
   is only tested.
 - **What changed.** The list of changes has each host's letter and each chart that has gone, is new
-  or differs, and no other. Its words and order are only tested.
+  or differs, and no other. How two are compared, and the list's words and order, are only tested.
 - **Finishing.** Placing the jobs, turns and hosts always ends, and can't crash unless memory runs
   out. A run that prints its plan ends as "uncovered" just if a day is. Turning that into exit code
   1 is only tested.
@@ -175,10 +175,10 @@ the days from its date.
   first, and that hosts with equally few clashes take turns.
 - Which child goes next among those with equally few turns.
 - Which school day a big cleaning moves to, and that it isn't done needlessly often.
-- The rest of revising: reading plan.json, matching names, when turns stay as saved, the ties between
-  hosts, the chart for the week of the date, the count of real turns, the warning for a past host's
-  return, and that revising again changes nothing. Tests revise made-up classes up to four times
-  running, and check them against a slow model.
+- The rest of revising: reading plan.json, matching names, when turns stay as saved, the ties
+  between hosts, the chart for the week of the date, the count of real turns, the warning for a past
+  host's return, and that revising again changes nothing. Tests revise made-up classes up to four
+  times running, and check them against a slow model.
 - Which units are added up under "In all".
 - That the check on a folder finds the teacher's own files, and that a crash, a full disk or a
   second run leaves the old pages or the new ones. A revision isn't saved if another run has changed
