@@ -2,9 +2,10 @@
 
 ## Open questions
 
-- **Should `revise` take a `last done` that `plan` refuses?** It doesn't: a class file means the
-  same to both. So a new job can't be last done in mid-term, and if a shorter gap makes `last done`
-  late by the first day, that line has to go. The job still goes on from when it was last due.
+- **Should a pack leave out a job that isn't due in the stay, but would be if the stay ran over?**
+  It doesn't, since the pack wouldn't last through the reserve (rule 5). In the example, vegetables
+  are next due on Monday 1 February, so the pack for the weekend before keeps its one spare portion.
+  To leave such spares out too, rule 5 and the letter's promise about spares would have to change.
 
 ## Rules that must always hold
 
@@ -25,6 +26,7 @@
 11. A break that still works keeps its hosts. Revising again with the same file, from the same date
     or later, changes no letter or chart.
 12. Every host's letter and every chart that a revision changed is listed, and no other.
+13. A stay's line under `--packs` and its letter give the same supplies and portions.
 
 ## Other rules
 
@@ -53,8 +55,13 @@
   `free`. The warnings of trips on such days are in date order, on the screen and on the teacher's
   page, and don't change the exit code.
 - The reserve is counted in days: a pack has to last if the hamster comes back that many days late.
-- Each job's spares are the reserve divided by its gap, rounded up, even if it isn't due in the
-  stay.
+- A job comes up for a stay if it's due in it, or if its date under "If the stay runs over" is
+  within the reserve. Its spares are then the reserve divided by its gap, rounded up. Any other
+  job's supplies are left out of the pack, even if a job that comes up uses them too. The letter
+  still lists the equipment, and describes every job.
+- `--packs` ends the output with a line for each stay, covered or not, in date order. It has the
+  rows of the letter's packing list without the equipment, so a supply that two jobs use can be
+  there twice. `revise` gives only the stays from `--from`.
 - An uncovered break still gets a letter and a pack, with a blank for the name.
 - A chart runs from Monday to Sunday. A week with no school has none, and a job that isn't due in a
   week has no row. Charts show no excuses or contact details.
@@ -77,6 +84,8 @@
 
 - Jobs, children and hosts are matched by name, compared as in a class file. Their order doesn't
   count as a change. A day in the past keeps the names as they were spelled then.
+- `revise` refuses the `last done` lines that `plan` does. So a new job can't be last done in
+  mid-term, and if a shorter gap makes `last done` late by the first day, that line has to go.
 - A job goes on from when it was last due before `--from`, or else from `last done`. One that has
   neither is due on that date.
 - A break still works if it was covered, its dates are unchanged, and each host is still listed,
@@ -99,6 +108,8 @@
 - A saved letter is withdrawn if no stay has its host and dates. A letter is sent, and a chart
   printed, if it's new or reads differently, even by a picture. A chart is taken down if its week
   now has none. An uncovered stay's letter is never listed.
+- A letter that an earlier version saved with unused supplies stays word for word if it's past.
+  Otherwise it now reads differently, so it's listed to send.
 - `revise` reads only plan.json in the saved folder, so it doesn't see changes made to a page by
   hand. A folder from before there was a plan.json can be replaced, but not revised.
 - If another run changes the saved plan during a revision, the revision isn't saved, and exits
