@@ -27,8 +27,6 @@ test "a letter has the dates, the jobs that are due and the pack" {
     O hamster mix Fill the food bowl | 5 × 10 g | 3 | 2 | 50 g |
     O cucumber or broccoli Give fresh vegetables | 2 × 1 tsp | 1 | 1 | 2 tsp |
     O paper bedding Scoop wet bedding | 2 × 500 ml | 1 | 1 | 1000 ml |
-    O paper bedding Clean the cage | 1 × 12 litres | 0 | 1 | 12 litres |
-    O bath sand Clean the cage | 1 × 150 g | 0 | 1 | 150 g |
     O Cage, with its wheel and hideout |
     O Water bottle and food bowl |
     O Travel carrier |
@@ -58,6 +56,24 @@ test "an uncovered stay has a letter and a pack for whoever steps in" {
   words = letter(example.cut_text("host:").0, 4)
   expect words.contains("UNCOVERED") and words.contains("Dear ___")
   expect words.contains("11 × 10 g | 9 | 2 | 110 g")
+}
+
+test "a job that would only fall due if the stay ran over keeps its spare" {
+  words = letter(example, 2)
+  expect words.contains("Sat 30 Jan 2027 to Sun 31 Jan 2027")
+  expect words.contains("| Mon 1 Feb 2027, then every 3 days |")
+  expect words.contains(
+    "O cucumber or broccoli Give fresh vegetables | 1 × 1 tsp | 0 | 1 | 1 tsp |"
+  )
+}
+
+// The class cleans the cage on the Thursday before Tom's weekend, and again four days after it.
+test "the cleaning is packed for just if the reserve reaches it" {
+  days = each(0..8)
+  words = letter(example.replace("reserve: 2 days", "reserve: {days} days"), 1)
+  expect words.contains("O paper bedding Clean the cage | 1 × 12 litres | 0 | 1 |") == (days >= 4)
+  expect words.contains("O bath sand Clean the cage | 1 × 150 g | 0 | 1 |") == (days >= 4)
+  expect words.contains("O paper bedding Scoop wet bedding |")
 }
 
 test "with no reserve, a supply that isn't needed isn't packed" {

@@ -131,13 +131,21 @@ fn check_turns(sketch: Sketch, diary: [Entry]) {
   }
 }
 
-fn check_pack(sketch: Sketch, letter: Str, stay: [Entry]) {
+// The day on which a job is next done, if the stay runs over.
+fn overrun_day(sketch: Sketch, diary: [Entry], stay: Span, at: Size) -> Int {
+  job = sketch.jobs[at]
+  latest =
+    diary[..stay.last + 1].find_last_where(entry => entry.jobs[at] != "") else job.last_done()
+  latest + job.gap()
+}
+
+fn check_pack(sketch: Sketch, diary: [Entry], letter: Str, stay: Span) {
   var expected = List<Text>()
   for at, job in sketch.jobs {
-    due = stay.count(entry => entry.jobs[at] == "O")
+    due = diary[stay.first..stay.last + 1].count(entry => entry.jobs[at] == "O")
+    if due == 0 and overrun_day(sketch, diary, stay, at) - stay.last > sketch.reserve { continue }
     spare = (sketch.reserve + job.gap() - 1) / job.gap()
     total = due + spare
-    if total == 0 { continue }
     for portion in job.uses {
       expected.push(
         "O Stuff Job{at} | {total} × {portion.times(1)} | {due} | {spare} | {portion.times(total)} |"
@@ -220,14 +228,13 @@ fn check_overrun(sketch: Sketch, diary: [Entry], letter: Str, stay: Span) {
   guide =
     letter.cut_text("If the stay runs over |\n").1 else panic("a letter has a guide to the jobs")
   for at, job in sketch.jobs {
-    latest =
-      diary[..stay.last + 1].find_last_where(entry => entry.jobs[at] != "") else job.last_done()
+    next = overrun_day(sketch, diary, stay, at)
     how_often = if job.gap() == 1 { "day" } else { "{job.gap()} days" }
     row = cells(guide.lines()[at])
     expect row[0] == "Job{at}"
     expect row[1].starts_with("Adults only.") == job.is_for_adults
     expect job.uses.all(portion => row[1].contains("Use {portion.times(1)} "))
-    expect row[2] == "{sketch.short_date(latest + job.gap())}, then every {how_often}"
+    expect row[2] == "{sketch.short_date(next)}, then every {how_often}"
   }
 }
 
@@ -336,7 +343,7 @@ fn check(sketch: Sketch) {
     days = diary[stay.first..stay.last + 1]
     expect days.all(entry => entry.letter == at)
     check_choice(sketch, diary, stay)
-    check_pack(sketch, letter, days)
+    check_pack(sketch, diary, letter, stay)
     check_handovers(sketch, diary, letter, stay)
     check_overrun(sketch, diary, letter, stay)
   }

@@ -267,9 +267,17 @@ pub fn Item.amount(self) -> Quantity {
   Quantity(@supply.amount) * @portions.total()
 }
 
+// The job is due in the stay, or would be if the hamster stayed on through the reserve.
+spec fn comes_up(plan: Plan, stay: Stay, job: Int) -> Bool {
+  plan.is_due[job][stay.days.first..stay.days.last + 1].count(due => due) > 0
+    or plan.next_deadline(job, stay.days.last) <= stay.days.last + plan.class.reserve
+}
+
 spec fn is_enough(plan: Plan, stay: Stay, job: Int, portions: Portions) -> Bool {
   portions.for_stay == plan.is_due[job][stay.days.first..stay.days.last + 1].count(due => due)
-    and portions.spare * plan.class.jobs[job].rhythm.gap >= plan.class.reserve
+    and portions.spare >= 0
+    and (not comes_up(plan, stay, job)
+      or portions.spare * plan.class.jobs[job].rhythm.gap >= plan.class.reserve)
 }
 
 pub fn Plan.pack(self, stay: Stay) -> List<Item> {
@@ -291,9 +299,16 @@ pub fn Plan.pack(self, stay: Stay) -> List<Item> {
     item.job < @class.jobs.size and is_enough(self, stay, item.job, item.portions)
   }
 
+  // A job has portions just if it comes up.
+  claim every item in result {
+    (item.portions.total() > 0) == comes_up(self, stay, item.job)
+  }
+
   var items = List<Item>()
   for at, job in @class.jobs {
-    portions = packs.count_portions(job.rhythm.gap, @is_due[at], stay.days, @class.reserve)
+    deadline = @next_deadline(at, stay.days.last)
+    portions =
+      packs.count_portions(job.rhythm.gap, @is_due[at], stay.days, deadline, @class.reserve)
     items.append(job.supplies.map(supply => Item { job: at, supply, portions }))
   }
 

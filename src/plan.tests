@@ -76,6 +76,9 @@ test "a host who keeps the hamster through the reserve never runs out" (sketch: 
       }
 
       expect 0 <= left <= 1
+
+      // Nothing is carried home and back unopened.
+      expect item.portions.total() == 0 or left < item.portions.total()
     }
   }
 }
