@@ -101,6 +101,13 @@ fn packing_list(plan: Plan, stay: Stay) -> Html {
     """
 }
 
+// The packing list in one line, without the equipment.
+pub fn pack_line(plan: Plan, stay: Stay) -> Text {
+  rows = items_to_print(plan, stay).map(item => "{item.supply.name}, {portions(item)}")
+  supplies = if rows.is_empty() { "no supplies" } else { rows.join("; ") }
+  "Pack for {plan.class.calendar.describe(stay.days)}: {supplies}."
+}
+
 fn portion_of(supply: Supply) -> Text {
   "{one_portion(supply)} {if supply.unit.is_empty() { "×" } else { "of" }} {supply.name}"
 }

@@ -76,6 +76,12 @@ test "the cleaning is packed for just if the reserve reaches it" {
   expect words.contains("O paper bedding Scoop wet bedding |")
 }
 
+test "a pack's line has each row of the letter's list as plain text, and no equipment" {
+  made = planned(example.replace("hamster mix", "Tom's <nuts> & seeds"))
+  expect pack_line(made, made.stays[4])
+    == "Pack for Sat 13 Feb 2027 to Wed 17 Feb 2027: Tom's <nuts> & seeds, 7 × 10 g; cucumber or broccoli, 3 × 1 tsp; paper bedding, 3 × 500 ml; paper bedding, 1 × 12 litres; bath sand, 1 × 150 g."
+}
+
 test "with no reserve, a supply that isn't needed isn't packed" {
   words = letter(example.replace("reserve: 2 days", "reserve: 0 days"), 0)
   expect words.contains("There are no spare portions.")

@@ -1,6 +1,6 @@
 // pet-calendar example
-// pet-calendar plan FILE [--out DIR]
-// pet-calendar revise FILE SAVED --from DATE [--out DIR]
+// pet-calendar plan FILE [--out DIR] [--packs]
+// pet-calendar revise FILE SAVED --from DATE [--out DIR] [--packs]
 
 import cli
 import error
@@ -32,11 +32,13 @@ type Command =
 
 data Output {
   out: cli.File?,  // write the pages to print in this folder, in place of an earlier plan's
+  packs: Bool,     // end with the supplies to pack for each stay
 }
 
 data Revising {
   from: Date,      // the first school day that may change, such as 2027-01-19
   out: cli.File?,  // write the pages to print in this folder, which may be SAVED
+  packs: Bool,     // end with the supplies to pack for each stay from DATE
 }
 
 Options is cli.Cli { command as "COMMAND" }
@@ -202,6 +204,7 @@ fn run(command: Command) -> Outcome {
       made = read_plan(file)
       if output.out is some(out) { write_pages(made, [], out, () => true) }
       print(summary.text(made))
+      if output.packs { print(summary.packs(made)) }
       if made.is_covered() { :done } else { :uncovered }
     }
     :revise(file, source, options) => {
@@ -213,6 +216,7 @@ fn run(command: Command) -> Outcome {
       }
 
       print(summary.text(made) + to_do.join("\n") + "\n")
+      if options.packs { print(summary.packs(made)) }
       if made.is_covered() { :done } else { :uncovered }
     }
   }

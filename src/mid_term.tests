@@ -6,9 +6,10 @@ import ./changes
 import ./charts
 import ./diary { Day }
 import ./plan { Plan }
-import ./reading { planned, revised }
+import ./reading { pack_line_from, planned, revised, words_in }
 import ./saved { Saved }
-import ./sketches { Count, Days, Excuses, Host, Job, Sketch }
+import ./sketches { Count, Days, Excuses, Host, Job, Portion, Sketch }
+import ./summary
 
 type Place = Int where 0 <= it <= 2
 
@@ -239,6 +240,13 @@ fn check_sheets(sketch: Sketch, before: Term, after: Term, from: Int) {
   expect changes.lines(changes_between(before.plan, after.plan)) == lines
 }
 
+// There's a line for each letter that's saved from the date, covered or not, and they agree.
+fn check_packs(term: Term, from: Int) {
+  post = Saved(term.plan).diary.letters.filter(letter => letter.dates.first >= term.days[from].date)
+  expect summary.packs(term.plan)
+    == post.map(letter => "{pack_line_from(words_in(letter.page))}\n").join("")
+}
+
 fn check_nothing_more_changes(sketch: Sketch, term: Term, from: Int) {
   for day in from..term.days.size {
     if not sketch.is_open(day) { continue }
@@ -263,6 +271,7 @@ fn check(take first: Sketch, steps: [Step]) {
     check_gaps(sketch, after, from)
     check_turns(sketch, term, after, from)
     check_sheets(sketch, term, after, from)
+    check_packs(after, from)
     check_nothing_more_changes(sketch, after, from)
     term = after
   }
@@ -275,7 +284,8 @@ test "revisions keep the rules" (sketch: Sketch, steps: Steps) {
 
 // Four weeks from a Monday, with a long weekend that two families share.
 fn ordinary_class() -> Sketch {
-  daily = Job { waited: none, slack: 0, is_big: false, is_for_adults: false, uses: [] }
+  uses: List<Portion> = [Portion { hundredths: 750, unit: :grams }]
+  daily = Job { waited: none, slack: 0, is_big: false, is_for_adults: false, uses }
   Sketch {
     start: 0,
     shorter_by: 0,

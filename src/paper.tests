@@ -5,11 +5,18 @@ import ./calendar { Span }
 import ./charts
 import ./letters
 import ./overview
-import ./reading { planned, words_of }
+import ./reading { pack_line_from, planned, words_of }
 import ./sketches { Days, Host, Job, Portion, Sketch }
 import ./summary
 
-type Paper { sketch: Sketch, wall: Text, post: List<Text>, index: Text, screen: Text }
+type Paper {
+  sketch: Sketch,
+  wall: Text,
+  post: List<Text>,
+  index: Text,
+  screen: Text,
+  packs: List<Text>,
+}
 
 fn printed(sketch: Sketch) -> Paper {
   plan = planned(sketch.file())
@@ -19,6 +26,7 @@ fn printed(sketch: Sketch) -> Paper {
     post: plan.stays.map(stay => words_of(letters.render(plan, stay))),
     index: words_of(overview.render(plan)),
     screen: summary.text(plan),
+    packs: summary.packs(plan).lines().map(line => "{line}"),
   }
 }
 
@@ -338,6 +346,7 @@ fn check(sketch: Sketch) {
   stays = stays_in(diary)
   check_teachers_lists(paper, diary, stays)
   expect paper.post.size == stays.size
+  expect paper.packs == paper.post.map(letter => pack_line_from(letter))
   for at, stay in stays {
     letter = paper.post[at]
     days = diary[stay.first..stay.last + 1]

@@ -17,8 +17,11 @@ pub fn revised(earlier: Plan, text: Str, from: Str) -> Plan {
 
 // Returns the words of a page, with a line for each row or paragraph and a bar after each cell.
 // A circle to tick is an O.
-pub fn words_of(html: Html) -> Text {
-  body = html.text().cut_text("</style>").1 else panic("every page has a style")
+pub fn words_of(html: Html) -> Text { words_in(html.text()) }
+
+// The same, for a page that has been saved.
+pub fn words_in(page: Str) -> Text {
+  body = page.cut_text("</style>").1 else panic("every page has a style")
   var words = ""
   for piece in body.replace("\n", " ").split('<') {
     (tag, after) = piece.cut('>')
@@ -34,4 +37,11 @@ pub fn words_of(html: Html) -> Text {
   }
 
   words.lines().map(line => line.words().list().join(" ")).filter(line => line != "").join("\n")
+}
+
+// Returns the line that --packs should give, from the words of a made-up class's letter.
+pub fn pack_line_from(letter: Str) -> Text {
+  rows = letter.lines().filter(line => line.starts_with("O Stuff "))
+  supplies = rows.map(row => "Stuff, {row.split('|').list()[1].trim()}").join("; ")
+  "Pack for {letter.lines()[1]}: {if rows.is_empty() { "no supplies" } else { supplies }}."
 }

@@ -5,6 +5,7 @@ import ./calendar { Span }
 import ./diary { Dates }
 import ./handovers
 import ./hosting { Family }
+import ./letters
 import ./names { as_seen }
 import ./plan { Plan }
 import ./stays { Stay }
@@ -120,6 +121,11 @@ pub fn warnings(plan: Plan) -> List<Text> {
 pub fn closing(plan: Plan) -> Text {
   calendar = plan.class.calendar
   "{plan.class.teacher} has the school days. Nothing is arranged after {calendar.short_date(calendar.size() - 1)}."
+}
+
+// Returns a line for each stay's pack, except those in the past.
+pub fn packs(plan: Plan) -> Text {
+  plan.stays.map(stay => "{letters.pack_line(plan, stay)}\n").join("")
 }
 
 pub fn text(plan: Plan) -> Text {
