@@ -1,7 +1,9 @@
 // These tests run the real main on a simulated machine.
+import markup
 import server/scenarios {
   CommandResult, check_all_or_nothing, check_concurrent, read_file, run_command, write_file,
 }
+import ./page
 import ./reading { planned }
 import ./sketches { Sketch }
 
@@ -806,5 +808,39 @@ test "a revision ends with the packs from its date" with scenarios {
 
     expect revise(bigger, "spring --from 2027-02-01 --packs").stdout
       == three_weekends + "No letter or chart has changed.\n"
+  })
+}
+
+// Before unused supplies were left out, a weekend's letter had these rows too.
+fn with_unused_supplies(letter: Str) -> Text {
+  rows: Html = """
+    <tr><td>{page.tick} paper bedding<small>Clean the cage</small></td>
+    <td><b>1 × 12 litres</b></td><td>0</td>
+    <td>1</td><td>12 litres</td></tr>
+    <tr><td>{page.tick} bath sand<small>Clean the cage</small></td>
+    <td><b>1 × 150 g</b></td><td>0</td>
+    <td>1</td><td>150 g</td></tr>
+
+    """
+  letter.replace("</table>\n<h2>About", "{rows.text()}</table>\n<h2>About")
+}
+
+test "a letter saved with unused supplies stays if it's past, or else is sent again"
+    with scenarios {
+  class = cleaning_class("2027-02-01", bowl)
+  var earlier = Saved(planned(class))
+  for edit letter in earlier.diary.letters { letter.page = with_unused_supplies(letter.page) }
+  ending = """
+    Send the letter to Priya Patel for Sat 30 Jan 2027 to Sun 31 Jan 2027.
+    Pack for Sat 30 Jan 2027 to Sun 31 Jan 2027: hamster mix, 4 × 10 g.
+
+    """
+  with_class(class, () => {
+    write_file("spring/plan.json", earlier.encode())
+    expect revise(class, "spring --from 2027-01-25 --out pages --packs")
+      == CommandResult { stdout: three_weekends + ending }
+    expect saved_page("letter-2027-01-23.html") == earlier.diary.letters[1].page
+    expect saved_page("letter-2027-01-23.html").contains("1 × 150 g")
+    expect not saved_page("letter-2027-01-30.html").contains("1 × 150 g")
   })
 }

@@ -14,15 +14,17 @@ awk 'BEGIN {
 }' > class.txt
 
 start=$(date +%s)
-"$PROGRAM" plan class.txt --out pages > summary
+"$PROGRAM" plan class.txt --out pages --packs > summary
 echo "ten years took $(( $(date +%s) - start )) s"
 [ "$(ls pages | wc -l)" -eq "$(( $(grep -c 'Host [0-9]' summary) + 3 ))" ]
+[ "$(grep -c '^Pack for' summary)" -eq "$(grep -c 'Host [0-9]' summary)" ]
 
 # Half-way through, a family and a child leave.
 sed '/^host: Host 7$/,+1d; /^child: Child 7$/,+1d' class.txt > changed.txt
 start=$(date +%s)
-"$PROGRAM" revise changed.txt pages --from 2032-01-14 --out pages > summary
+"$PROGRAM" revise changed.txt pages --from 2032-01-14 --out pages --packs > summary
 echo "revising them took $(( $(date +%s) - start )) s"
 grep -q '^Withdraw the letter to Host 7 ' summary
 [ "$(grep '^Withdraw' summary | grep -vc 'Host 7 ')" -eq 0 ]
+grep '^Pack for' summary | head -n 1 | grep -q '^Pack for Sat 17 Jan 2032 '
 "$PROGRAM" revise changed.txt pages --from 2033-03-02 | grep -q '^No letter or chart has changed'
