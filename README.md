@@ -34,6 +34,20 @@ A family has a clash if it's `away` on the day before its stay, or on the day af
 chosen, when nobody else can keep the hamster as long with fewer clashes. You then get a warning for
 each trip to collect, hand over or return the hamster that falls on a day when it's away.
 
+## Filling the bags
+
+With `--packs`, `plan` and `revise` end their output with a line for each stay, uncovered or not:
+
+    Pack for Sat 23 Jan 2027 to Sun 24 Jan 2027: hamster mix, 4 × 10 g; paper bedding, 2 × 500 ml.
+    Pack for Wed 27 Jan 2027: no supplies.
+
+A line has the rows of the letter's packing list, without the equipment. `revise` gives only the
+stays from its date. The option changes no page and no exit code.
+
+A job's supplies are left out if it doesn't come up during the stay. But a pack has to last through
+the reserve, so a job that would fall due in those days keeps its spares. The letter describes every
+job either way.
+
 ## Changing the plan in mid-term
 
 Change class.txt, and name the saved folder and the first school day that may change:
@@ -143,7 +157,7 @@ for the days from its date.
 - **Packs.** A pack has a line for each supply of each job, and the letter's list only leaves out
   those with no portions. The total has a portion for every time that the job is due in the stay,
   and then lasts through the reserve. The amount that's worked out for "In all" is exactly that many
-  portions.
+  portions. A job has portions just if it's due in the stay, or would be within the reserve.
 - **If the stay runs over.** The date is one gap after the job is last done, up to the end of the
   stay, and is always after the stay.
 - **The past.** A revision takes the saved days, letters and charts from before its date, and plans
@@ -179,6 +193,9 @@ for the days from its date.
   between hosts, the chart for the week of the date, the count of real turns, the warning for a past
   host's return, and that revising again changes nothing. Tests revise made-up classes up to four
   times running, and check them against a slow model.
+- That `--packs` has a line for each stay, with the supplies and portions of its letter, and changes
+  no page. Both are written from one list, and tests compare their words for made-up classes, before
+  and after revising.
 - Which units are added up under "In all".
 - That the check on a folder finds the teacher's own files, and that a crash, a full disk or a
   second run leaves the old pages or the new ones. A revision isn't saved if another run has changed
