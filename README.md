@@ -124,58 +124,66 @@ Keys in bold are required, and those marked + can be repeated.
 
 ## What's proved
 
-The proofs start from the class as it was read, and stop at the days, numbers and choices of person
-that the pages are written from. Within that, these hold for every class. In a revision, they hold
-for the days from its date.
+These rules are proved for every class, and in a revision for the days from its date. They're about
+the plan that the program works out. Reading the class file is only tested. So is copying the plan's
+names, dates and amounts onto the pages and into plan.json, and reading them back.
 
-- **Days.** The plan has every day from the first to the last. A day has school just if it's in the
-  school week and isn't listed as closed. The calendar is only refused if it ends before it starts,
-  or if either end has no school.
+- **Days.** The plan has every day from the first to the last. A day is a school day if it's in the
+  school week and isn't listed as closed, and otherwise it's closed. The calendar is only refused if
+  it ends before it starts, or if either end has no school.
 - **Gaps.** No job waits longer than its gap, from when it was last done to the end of the plan. One
   that isn't a big cleaning waits exactly its gap. A big cleaning only falls on a closed day if
   school has been closed for the job's whole gap.
 - **Adults.** The teacher has the school days. Every other day has a host who offered that day, or
   is marked as uncovered. A day is only uncovered if no host is free on some day of the same break,
   and no break is covered in part.
-- **Clashes.** No stay goes to a family when another offered all of its days, and is away on fewer
-  of the two days beside it, unless a revision keeps its break.
+- **Clashes.** No stay goes to a family when another offered all of its days and has fewer clashes,
+  unless a revision keeps its break.
 - **Turns.** Each job that's due in class and isn't for adults has exactly one turn, and there are
-  no others. It never goes to an excused child, and only goes to no child if all are excused. The
-  charts look up that same child. No child gets two turns more than one who could have taken each of
-  their turns. Children with different excuses can be further apart. A revision either gives each
-  turn to the child who had it, or is fair in that way when past turns are counted, with nobody
-  starting more than one behind.
-- **Stays.** Every closed day is in exactly one stay, and the stays are in order. Each has a letter
-  among the pages to save, and no two pages have the same file name.
-- **Handovers.** A host collects at school on the school day just before the stay, and returns there
-  on the school day just after it, unless another host has that day. Two hosts meet on the evening
-  of the first one's last day, or the next morning just if the second is away on that day. They're
-  given the same day and time, and each other. Nobody collects from another host on a day when
-  they're away.
-- **Away days.** A stay has as many warnings as it has trips on days when its host is away, and all
-  are in the teacher's list. That each names the right trip, and is shown, is only tested.
-- **Packs.** A pack has a line for each supply of each job, and the letter's list only leaves out
-  those with no portions. The total has a portion for every time that the job is due in the stay,
-  and then lasts through the reserve. The amount that's worked out for "In all" is exactly that many
-  portions. A job has portions just if it's due in the stay, or would be within the reserve.
-- **If the stay runs over.** The date is one gap after the job is last done, up to the end of the
-  stay, and is always after the stay.
-- **The past.** A revision takes the saved days, letters and charts from before its date, and plans
-  only the days after them. Those days and letters are saved again unchanged, and each chart that
-  ends before the date is still in the list of charts. A saved plan that has been read is only
-  refused for another first day, or a date that isn't a school day in both plans.
-- **Across the date.** A job's first deadline is one gap after it was last due in the saved days, or
-  else after `last done`. If that has gone by, it's the date itself.
-- **Kept breaks.** A break keeps its saved hosts if its dates are unchanged, and each host offers
-  their days and has no new clash. Finding the saved hosts and their clashes in the changed class
-  is only tested.
-- **What changed.** The list of changes has each host's letter and each chart that has gone, is new
-  or differs, and no other. How two are compared, and the list's words and order, are only tested.
+  no others. A turn never goes to an excused child, and is only left to the teacher if no child may
+  do it. That the wall chart shows the same child is only tested.
+- **Fairness.** In a new plan, children with the same excuses get the same number of turns, give or
+  take one. Children with different excuses can be further apart, but nobody gets two turns more
+  than a child who could have taken all of theirs.
+- **Stays.** Every closed day is in exactly one stay, and the stays are in date order. Each has a
+  letter, and no two pages have the same file name.
+- **Handovers.** A host collects from school on the day before the stay, and returns there on the
+  day after it, unless another host has that day. Two hosts meet on the evening of the first one's
+  last day. If the second is away on that day, they meet the next morning, so nobody collects from
+  another host while away. Both are given the same day and time, and told whom to meet.
+- **Away days.** The teacher's list has as many warnings for a stay as its host has trips on days
+  when they're away. That each names the right trip, and is shown, is only tested.
+- **Packs.** A pack has a job's supplies if the job is due in the stay, or would be within the
+  reserve, and otherwise has none for that job. There's a portion for each time that it's due, and
+  enough more to last through the reserve. Where "In all" adds portions up, the sum is exact.
+- **If the stay runs over.** A job's date under this heading is one gap after it was last due, as of
+  the end of the stay. It's always after the stay.
 - **Finishing.** Placing the jobs, turns and hosts always ends, and can't crash unless memory runs
-  out. A run that prints its plan ends as "uncovered" just if a day is. Turning that into exit code
-  1 is only tested.
-- **Saving.** A folder is only replaced after it has passed the check for the teacher's own files,
-  and the command changes files in no other way. A revision saves nothing if it's refused, or has no
+  out. A run that prints its plan ends as "uncovered" if any day is uncovered, and not otherwise.
+  Turning that into exit code 1 is only tested.
+- **Saving.** A folder is only replaced after it has been checked for the teacher's own files, and
+  the command changes files in no other way. That the check finds those files is only tested.
+
+These are proved of `revise` as well. They rest on finding the saved jobs, children and hosts in the
+changed class by name, which is only tested.
+
+- **The past.** The days and letters from before the date are saved again unchanged, and each chart
+  that ends before it keeps its jobs and names. Only the days from the date are planned.
+- **The changed class.** Those days follow the class file's calendar, gaps, excuses, reserve and
+  hosts' dates. That they follow its `uses` and `adults only` lines is only tested.
+- **Gaps across the date.** A job's first deadline is one gap after it was last due in the saved
+  days, or else after `last done`. If that has already gone by, the job is due on the date.
+- **Kept breaks.** A break keeps its saved hosts if its dates are unchanged, and each host offers
+  their days and has no new clash. Telling a new clash from an old one relies on plan.json, so that
+  part is only tested.
+- **Revised turns.** Either every turn stays with the child who had it, or the turns are shared
+  fairly, counting past ones. For that count, nobody starts more than one behind the child with
+  most. Which of the two happens is only tested.
+- **What changed.** Each host's letter and each chart that has gone, is new or differs is listed,
+  and no other. An uncovered stay's letter never is. Telling whether two differ, and the list's
+  words and order, are only tested.
+- **Refusals.** Once both files have been read, a revision is only refused if the first day has
+  changed, or the date isn't a school day in both plans. It saves nothing if it's refused, or has no
   `--out`.
 
 ## What's only tested
@@ -189,10 +197,10 @@ for the days from its date.
   first, and that hosts with equally few clashes take turns.
 - Which child goes next among those with equally few turns.
 - Which school day a big cleaning moves to, and that it isn't done needlessly often.
-- The rest of revising: reading plan.json, matching names, when turns stay as saved, the ties
-  between hosts, the chart for the week of the date, the count of real turns, the warning for a past
-  host's return, and that revising again changes nothing. Tests revise made-up classes up to four
-  times running, and check them against a slow model.
+- The rest of revising: writing and reading plan.json, matching names, when turns stay as saved, the
+  ties between hosts, the chart for the week of the date, the count of real turns, the warning for a
+  past host's return, and that revising again changes nothing. Tests revise made-up classes up to
+  four times running, and check them against a slow model.
 - That `--packs` has a line for each stay, with the supplies and portions of its letter, and changes
   no page. Both are written from one list, and tests compare their words for made-up classes, before
   and after revising.
