@@ -232,6 +232,23 @@ test "a note that isn't a comment is refused, and nothing is written" with scena
   })
 }
 
+test "a host or child commented out with a note in front is refused" with scenarios {
+  (rest, line, heading) = each(
+    (
+      "host: Priya Patel\n  free: 2027-01-16 to 2027-01-17\n# MOVED host: Tom Okafor\n  free: 2027-01-23 to 2027-01-24",
+      14,
+      "host: Tom Okafor",
+    ),
+    ("#- left at Christmas, Child: Ben\n  excused from: Feed\nhost: Priya Patel", 12, "child: Ben"),
+  )
+  with_class(small_class("2027-01-11", "2027-01-25", rest), () => {
+    expect run_command("plan class.txt") == CommandResult {
+      exit_code: 2,
+      stderr: "class.txt: line {line}: this belongs to \"{heading}\", which is commented out. Put a # before this line too, or reword the comment if it's only a note\n",
+    }
+  })
+}
+
 test "a # is kept before a digit, and ignored in a comment" with scenarios {
   rest = "child: Ben # allergic, see #notes\nhost: Tom Okafor #2\ncontact: Room #4"
   with_class(small_class("2027-01-11", "2027-01-18", rest), () => {
