@@ -1,3 +1,4 @@
+import unicode
 import ./classroom { Supply }
 import ./sketches { Sketch }
 
@@ -107,7 +108,17 @@ test "the dates of a host who is commented out don't go to the host above" {
 }
 
 test "a comment that isn't a heading can come among an entry's lines" {
-  comment = each("# Note: has a cat", "#  away: 2027-01-16", "# a good host")
+  comment = each(
+    "# Note: has a cat",
+    "#  away: 2027-01-16",
+    "# a good host",
+    "# Their cat is called Ghost: keep the door shut.",
+    "# Other hosts: none",
+    "# A host with a cat: Tom",
+    "# Note: host",
+    "# grandchild: Ada",
+    "# cafe\u{301}host: Mei",
+  )
   family = parse(smallest + "host: Kim\n{comment}\n  contact: 555").families[0]
   expect family == Family { name: "Kim", contact: "555" }
 }
@@ -140,6 +151,45 @@ test "commenting a line out never changes another entry" (sketch: Sketch, style:
     expect accepted(commented_out(lines, at, end, style.mark)) == deleted
     alone = accepted(commented_out(lines, at, at + 1, style.mark))
     expect alone is none or alone == deleted
+  }
+}
+
+// What may come between a note and the key after it.
+table Parting | text: Str {
+  space       | " "
+  no_break    | "\u{a0}"
+  colon       | ":"
+  comma       | ", "
+  hyphen      | "-"
+  dash        | "—"
+  bracket     | "("
+  hash        | " # "
+  year        | "2027"
+}
+
+test "a heading that's commented out with any note keeps its lines from the one above" (
+  note: Text,
+  parting: Parting,
+  style: CommentStyle,
+) {
+  one_line = unicode.words(note).join(" ")
+  lines = example.lines()
+  for at, line in lines {
+    (key, some(name)) = line.cut(':') else continue
+    if key is not "job" | "child" | "host" { continue }
+    var end = at + 1
+    while end < lines.size and lines[end].starts_with(" ") { end += 1 }
+
+    above = lines[..at].join("\n")
+    deleted = accepted("{above}\n{lines[end..].join("\n")}")
+    for written in ["{key}:", "{key.upper_ascii()}:", "{key} :"] {
+      file = "{above}\n{style.mark}{one_line}{parting.text}{written}{name}\n"
+      rest = lines[at + 1..]
+      expect accepted(file + commented_out(rest, 0, end - at - 1, style.mark)) == deleted
+      if end > at + 1 {
+        expect complaint(file + rest.join("\n")).starts_with("{at + 2}: this belongs to ")
+      }
+    }
   }
 }
 
