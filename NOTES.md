@@ -27,6 +27,7 @@
     or later, changes no letter or chart.
 12. Every host's letter and every chart that a revision changed is listed, and no other.
 13. A stay's line under `--packs` and its letter give the same supplies and portions.
+14. Commenting out a job, child or host, with any note in front, never gives its lines to another.
 
 ## Other rules
 
@@ -70,7 +71,8 @@
 - Dates that miss the plan altogether only get a warning, which is on the screen and on no page.
 - A comment starts with a # at the start of a line, or with a space on each side, and may be empty.
   Any other # in a value needs one of 0 to 9 straight after it, so one that ends a line is refused.
-- A job, child or host that's commented out without its indented lines is refused.
+- In a comment, `job:`, `child:` or `host:` is a word of its own unless a letter comes straight
+  before it. So `co-host:` counts, and `Ghost:` doesn't. There may be spaces before the colon.
 - Lines end with LF or CR LF. Any other line break within a line is refused, even in a comment.
 - A portion is 0.01 to 1,000,000, with at most two decimal places. Fractions such as 1/2, and commas
   in numbers, are refused. A gap or a reserve is at most 3,652,424 days, the span of all dates.

@@ -97,6 +97,12 @@ A comment at the end of a line needs a space on each side of its #, and can then
 other # in a value is refused, unless it has a digit straight after it, as in `Room #4`. That's part
 of the value, so `child: Ben #2 allergic` is still printed on the wall chart.
 
+To leave out a job, child or host, put a # before its heading and before each of its indented lines.
+A comment line with `job:`, `child:` or `host:` anywhere in it, as a word of its own in any
+capitals, counts as such a heading, so an indented line after it is refused. If the comment is only
+a note, reword it. A heading that's deleted, or has lost its key as in `# Tom Okafor`, isn't
+noticed, and its indented lines go to the one above.
+
 Keys in bold are required, and those marked + can be repeated.
 
 | Key | Value |

@@ -104,7 +104,7 @@ test "a closed day that's indented by mistake is refused" {
 test "the dates of a host who is commented out don't go to the host above" {
   hosts = "host: Kim\n  free: 2027-01-12\n# host: Tom\n  free: 2027-01-16 to 2027-01-17"
   expect complaint(smallest + hosts)
-    == "11: this belongs to \"host: Tom\", which is commented out. Put a # before this line too"
+    == "11: this belongs to \"host: Tom\", which is commented out. Put a # before this line too, or reword the comment if it's only a note"
 }
 
 test "a comment that isn't a heading can come among an entry's lines" {

@@ -16,7 +16,7 @@ pub data Section { heading: Line?, lines: List<Line> }
 pub data Outline {
   top: Section,
   indented: Map<Int, List<Line>>,  // By the number of their heading.
-  commented_out: List<Line>,       // The comments that would be lines if their # were removed.
+  comments: Map<Int, Text>,        // Those that have a line to themselves, by its number.
 }
 
 // A # only starts a comment at the start of a line or between spaces, so that "Room #4" is a value.
@@ -52,15 +52,8 @@ fn read_line(number: Int, text: Str) -> Line {
   line
 }
 
-fn read_comment(number: Int, text: Str) -> Line? {
-  (key, some(value)) = text.trim_chars(comment_marks).cut(':') else return none
-  Line { number, key: unicode.name_key(key), value: unicode.trim(value) }
-}
-
-const comment_marks = ascii_set("# ")
-
 pub fn read(text: Str) -> Outline {
-  var lines = List<Line>(), indented = Map<Int, List<Line>>(), commented_out = List<Line>()
+  var lines = List<Line>(), indented = Map<Int, List<Line>>(), comments = Map<Int, Text>()
   for index, written in text.trim_prefix("\u{feff}").replace("\t", " ").lines() {
     trimmed = unicode.trim(written)
     if trimmed.chars.any(is_unusual_line_break) {
@@ -72,7 +65,7 @@ pub fn read(text: Str) -> Outline {
 
     content = without_comment(written)
     if content.is_empty() {
-      if read_comment(index + 1, trimmed) is some(comment) { commented_out.push(comment) }
+      if not trimmed.is_empty() { comments[index + 1] = trimmed }
       continue
     }
 
@@ -85,7 +78,7 @@ pub fn read(text: Str) -> Outline {
     }
   }
 
-  Outline { top: Section { heading: none, lines }, indented, commented_out }
+  Outline { top: Section { heading: none, lines }, indented, comments }
 }
 
 // Returns the lines that are indented under `heading`.
@@ -93,15 +86,28 @@ pub fn Outline.under(self, heading: Line) -> Section {
   Section { heading, lines: @indented.get(heading.number) else [] }
 }
 
+// Finds the first of these keys that's a word of its own before a colon, as in "# MOVED Host: Tom",
+// and returns the heading that starts there.
+fn heading_in(comment: Str, keys: [Text]) -> Text? {
+  var rest = comment
+  loop {
+    (before, some(after)) = rest.cut(':') else return none
+    words = unicode.name_key(before)
+    key = unicode.split_suffix_where(words, unicode.is_letter).1
+    if keys.has(key) { return "{key}: {unicode.trim(after)}" }
+    rest = after
+  }
+}
+
 // Fails if a heading with one of these keys is commented out, and its indented lines aren't. They
 // would otherwise be taken for those of the heading above it.
 pub fn Outline.refuse_leftovers(self, keys: [Text]) {
-  for comment in @commented_out {
-    if not keys.has(comment.key) { continue }
-    above = @top.lines.last_where(line => line.number < comment.number) else continue
-    leftover = @under(above).lines.first_where(line => line.number > comment.number) else continue
+  for number, comment in @comments {
+    heading = heading_in(comment, keys) else continue
+    above = @top.lines.last_where(line => line.number < number) else continue
+    leftover = @under(above).lines.first_where(line => line.number > number) else continue
     fail leftover.mistake(
-      "this belongs to \"{comment.key}: {comment.value}\", which is commented out. Put a # before this line too"
+      "this belongs to \"{heading}\", which is commented out. Put a # before this line too, or reword the comment if it's only a note"
     )
   }
 }
