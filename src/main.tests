@@ -249,6 +249,17 @@ test "a host or child commented out with a note in front is refused" with scenar
   })
 }
 
+test "two supplies on one line are refused" with scenarios {
+  both = "10 g{each(";", " and")} sunflower seeds, 5 g"
+  class = small_class("2027-01-15", "2027-01-18", "host: Priya Patel").replace("10 g", both)
+  with_class(class, () => {
+    expect run_command("plan class.txt --packs") == CommandResult {
+      exit_code: 2,
+      stderr: "class.txt: line 9: each supply needs its own line, with one comma and no semicolon. Write a number without commas, as in \"bedding, 1500 ml\"\n",
+    }
+  })
+}
+
 test "a # is kept before a digit, and ignored in a comment" with scenarios {
   rest = "child: Ben # allergic, see #notes\nhost: Tom Okafor #2\ncontact: Room #4"
   with_class(small_class("2027-01-11", "2027-01-18", rest), () => {
