@@ -1,5 +1,5 @@
 import ./outline { Mistake }
-import ./sketches { Hundredths }
+import ./sketches { Hundredths, Portion }
 
 fn line(value: Str) -> Line { Line { number: 1, key: "key", value } }
 
@@ -76,4 +76,48 @@ test "however a number is written, it's read as meant or refused" (hundredths: H
       }
     }
   }
+}
+
+// How a teacher might go on from one supply to the next.
+table Joint | text: Str {
+  semicolon | "; "
+  tight     | ";"
+  comma     | ", "
+  word      | " and "
+  plus      | " + "
+  space     | " "
+}
+
+test "a line never has more supplies than the one that's read" (
+  first: Portion,
+  more: List<(Joint, Portion?)>,
+) {
+  var written = "mix, {first.times(1)}", count = 1
+  for (joint, portion) in more {
+    if portion is some(given) {
+      written.add("{joint.text}seeds, {given.times(1)}")
+    } else if joint is :semicolon | :tight | :comma {
+      written.add("{joint.text}some hay")
+    } else {
+      continue  // With no comma or semicolon, it can't be told from a unit.
+    }
+
+    count += 1
+  }
+
+  only = supply(line(written)) catch mistake {
+    expect count > 1 and mistake.message.starts_with("each supply needs its own line")
+    return
+  }
+
+  expect count == 1
+  expect (only.name, only.amount.units, only.unit)
+    == ("mix", first.hundredths, first.unit.suffix.trim())
+}
+
+test "a semicolon is refused wherever it is" {
+  written = "hamster mix, 1 lb 4 oz"
+  expect supply(line(written)) == Supply { name: "hamster mix", amount: 1, unit: "lb 4 oz" }
+  at = each(0..=written.size)
+  expect supply(line("{written[..at]};{written[at..]}")) fails Mistake { line: 1, .. }
 }
