@@ -103,6 +103,10 @@ capitals, counts as such a heading, so an indented line after it is refused. If 
 a note, reword it. A heading that's deleted, or has lost its key as in `# Tom Okafor`, isn't
 noticed, and its indented lines go to the one above.
 
+Each supply needs its own `uses` line, so a semicolon or a second comma outside the line's comment
+is refused. All that follows the comma is one portion, like `1 lb 4 oz`, so the seeds in
+`hamster mix, 10 g and seeds 5 g` aren't noticed as a second supply.
+
 Keys in bold are required, and those marked + can be repeated.
 
 | Key | Value |

@@ -70,12 +70,18 @@ pub fn weekdays(line: Line) -> List<Weekday> {
 
 // Reads one portion, such as "hamster mix, 10 g" or "chew stick, 1".
 pub fn supply(line: Line) -> Supply {
+  // A second supply would be taken for part of the first one's unit, and be packed only once.
+  if line.value.has(';') or line.value.count(",") > 1 {
+    fail line.mistake(
+      "each supply needs its own line, with one comma and no semicolon. Write a number without commas, as in \"bedding, 1500 ml\""
+    )
+  }
+
   mistake = line.mistake(
     "expected a supply and one portion of it, such as \"hamster mix, 7.5 g\". The number can have two decimal places, and no commas"
   )
 
-  // Cutting at the first comma refuses "mix, 1,500 g", which the last would misread. In
-  // "mix 1,500 g", even the first is part of the number.
+  // In "mix 1,500 g", the comma is part of the number.
   (name, some(portion)) = line.value.cut(',') else fail mistake
   if name.bytes.last()?.is_digit() == true and portion.get(0)?.is_digit() == true { fail mistake }
 
