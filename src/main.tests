@@ -4,7 +4,7 @@ import server/scenarios {
   CommandResult, check_all_or_nothing, check_concurrent, read_file, run_command, write_file,
 }
 import ./page
-import ./reading { planned }
+import ./reading { planned, words_in }
 import ./sketches { Sketch }
 
 fn with_class(text: Str, scene: fn()) {
@@ -870,5 +870,82 @@ test "a letter saved with unused supplies stays if it's past, or else is sent ag
     expect saved_page("letter-2027-01-23.html") == earlier.diary.letters[1].page
     expect saved_page("letter-2027-01-23.html").contains("1 × 150 g")
     expect not saved_page("letter-2027-01-30.html").contains("1 × 150 g")
+  })
+}
+
+// Its notes look like the slips that are refused, but aren't. Nobody is free on the third weekend.
+const two_offers = """
+  pet: Biscuit
+  teacher: Ms Rivera
+  first day: 2027-01-11
+  last day: 2027-02-01
+  reserve: 2 days
+  school days: Mon, Tue, Wed, Thu, Fri
+  job: Feed
+    gap: 1 days
+    uses: hamster mix, 10 g
+    uses: sunflower seeds, 5 g # plain, unsalted; from the pet shop
+  job: Top up the bedding
+    gap: 2 days
+    uses: paper bedding, 1 lb 4 oz
+  child: Amara
+  child: Ben
+  host: Priya Patel
+  # Their cat is called Ghost: keep the door shut.
+    free: 2027-01-16 to 2027-01-17
+  host: Tom Okafor
+    free: 2027-01-23 to 2027-01-24
+  # MOVED host: Mei Chen
+  #   free: 2027-01-30 to 2027-01-31
+
+  """
+
+fn two_offers_summary(last_host: Str, warnings: Str) -> Text {
+  three_weekends
+    .replace("31 Jan 2027     2  Priya Patel", "31 Jan 2027     2  {last_host}")
+    .replace("Ms Rivera has", "{warnings}Ms Rivera has")
+}
+
+const no_third_host = "UNCOVERED: Sat 30 Jan 2027 to Sun 31 Jan 2027. No host is free then.\n"
+
+// Runs the scene with that class planned in spring/.
+fn with_two_offers(scene: fn()) {
+  pack = "hamster mix, 4 × 10 g; sunflower seeds, 4 × 5 g; paper bedding, 2 × 1 lb 4 oz."
+  packs = """
+    Pack for Sat 16 Jan 2027 to Sun 17 Jan 2027: {pack}
+    Pack for Sat 23 Jan 2027 to Sun 24 Jan 2027: {pack}
+    Pack for Sat 30 Jan 2027 to Sun 31 Jan 2027: {pack}
+
+    """
+  with_class(two_offers, () => {
+    expect run_command("plan class.txt --out spring --packs") == CommandResult {
+      exit_code: 1,
+      stdout: two_offers_summary("UNCOVERED", no_third_host) + packs,
+    }
+
+    scene()
+  })
+}
+
+fn tom_has_no_offer() -> Text { two_offers.replace("  free: 2027-01-23 to 2027-01-24\n", "") }
+
+const toms_extra_weekend = """
+  Send the letter to Tom Okafor for Sat 30 Jan 2027 to Sun 31 Jan 2027.
+  Print the chart for Mon 25 Jan 2027 to Sun 31 Jan 2027.
+
+  """
+
+test "a host whose last free line has gone gets a warning, until that's saved" with scenarios {
+  warning = "Tom Okafor no longer has a free line, so can be given any day. If they've cancelled, remove the host."
+  with_two_offers(() => {
+    expected = CommandResult {
+      stdout: two_offers_summary("Tom Okafor", "{warning}\n") + toms_extra_weekend,
+    }
+
+    expect revise(tom_has_no_offer(), "spring --from 2027-01-19") == expected
+    expect revise(tom_has_no_offer(), "spring --from 2027-01-19 --out pages") == expected
+    expect words_in(saved_page("index.html")).lines().has(warning)
+    expect revise(tom_has_no_offer(), "pages --from 2027-01-19").stdout
+      == two_offers_summary("Tom Okafor", "") + "No letter or chart has changed.\n"
   })
 }
