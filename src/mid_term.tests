@@ -1,6 +1,7 @@
 // Revises made-up classes several times running, and checks each result against a slow model of
 // the rules. A day is counted from the first day of term.
 
+import arrays
 import time
 import ./changes
 import ./charts
@@ -15,6 +16,7 @@ type Place = Int where 0 <= it <= 2
 
 type Edit =
   | cancel(Place, Days)
+  | change_offers([List<Days>; 3])
   | add_host
   | drop_host
   | close(Days)
@@ -31,6 +33,7 @@ fn edited(take sketch: Sketch, change: Edit) -> Sketch {
   var next = sketch, hosts: List<Host> = next.hosts
   match change {
     :cancel(host, days) => if host < hosts.size { hosts[host].away.push(days) }
+    :change_offers(offers) => for at, edit host in hosts { host.free = offers[at] }
     :add_host => if hosts.size < 3 { hosts.push(Host { free: [], away: [] }) }
     :drop_host => _ = hosts.pop()
     :close(days) => next.closed.push(days)
@@ -247,6 +250,23 @@ fn check_packs(term: Term, from: Int) {
     == post.map(letter => "{pack_line_from(words_in(letter.page))}\n").join("")
 }
 
+// The warnings of what has changed since the last save come after all the others.
+fn check_warnings(saved_from: Sketch, sketch: Sketch, after: Term) {
+  var expected = List<Text>()
+  for at, host in sketch.hosts {
+    if host.free.is_empty()
+        and saved_from.hosts.get(at) is some(earlier)
+        and earlier.free.size > 0 {
+      expected.push(
+        "Host{at} no longer has a free line, so can be given any day. If they've cancelled, remove the host."
+      )
+    }
+  }
+
+  warnings = summary.warnings(after.plan)
+  expect warnings == warnings.filter(warning => not warning.contains("free line")) + expected
+}
+
 fn check_nothing_more_changes(sketch: Sketch, term: Term, from: Int) {
   for day in from..term.days.size {
     if not sketch.is_open(day) { continue }
@@ -259,6 +279,7 @@ fn check(take first: Sketch, steps: [Step]) {
   var sketch = first
   var term = Term(planned(sketch.file()), [], sketch)
   for step in steps {
+    saved_from = sketch
     sketch = edited(sketch, step.edit_made)
     var from = min(step.from, sketch.last_day())
     while not (sketch.is_open(from) and term.is_open(from)) { from -= 1 }
@@ -272,6 +293,7 @@ fn check(take first: Sketch, steps: [Step]) {
     check_turns(sketch, term, after, from)
     check_sheets(sketch, term, after, from)
     check_packs(after, from)
+    check_warnings(saved_from, sketch, after)
     check_nothing_more_changes(sketch, after, from)
     term = after
   }
@@ -316,4 +338,16 @@ test "the rules are kept whichever day a family cancels, or school closes" {
       check(ordinary_class(), [Step { edit_made, from: 9 }])
     }
   }
+}
+
+test "the rules are kept whichever families lose some or all of their free lines" {
+  set_time_limit(120s)
+  offers: List<Days> = [Days { first: 5, more: 1 }, Days { first: 26, more: 1 }]
+  counts = [each(0..=2), each(0..=2), each(0..=2)]
+  fewer = Edit.change_offers(arrays.map(counts, count => copy offers[..count]))
+  check(ordinary_class(), [
+    Step { edit_made: :change_offers([offers, offers, offers]), from: 24 },
+    Step { edit_made: fewer, from: 24 },
+    Step { edit_made: fewer, from: 25 },
+  ])
 }
