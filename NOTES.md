@@ -106,6 +106,8 @@
   that the child is now excused from.
 - Warnings and exit code 1 concern only days from `--from`. That includes a past host's trip to
   return the hamster on that very day, if they're still listed.
+- The warning of a lost `free` line is given even if the host has no stay, or the line's dates have
+  gone by. It has the name as it's spelled now, and isn't repeated once the revision is saved.
 - A job that has gone keeps its row on the chart of the week of `--from`, if it was due that week.
 - A saved letter is withdrawn if no stay has its host and dates. A letter is sent, and a chart
   printed, if it's new or reads differently, even by a picture. A chart is taken down if its week

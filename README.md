@@ -65,6 +65,14 @@ jobs have changed. The output is as for `plan`, and ends with what you have to d
 The same lines are on the teacher's page. They compare the new plan with the saved one only, so act
 on them before you revise again. Leave out `--out` to see them without saving anything.
 
+To record that a host has cancelled, remove the host, or list the dates as `away`. If you delete
+their last `free` line instead, they can have any day, and you get a warning:
+
+    Tom Okafor no longer has a free line, so can be given any day. If they've cancelled, remove the host.
+
+It's for each listed host who had such a line when the plan was last saved. A folder from before
+that was recorded can still be revised, but gives no such warning.
+
 Warnings and exit code 1 are only about days from the date. The exit code is 2, and nothing is
 written, if the folder has no readable plan, the first day has changed, or the date isn't a school
 day in both plans. A folder from before there was a plan.json can't be revised, so first run `plan`

@@ -949,3 +949,14 @@ test "a host whose last free line has gone gets a warning, until that's saved" w
       == two_offers_summary("Tom Okafor", "") + "No letter or chart has changed.\n"
   })
 }
+
+test "a folder from before free lines were saved is revised without that warning" with scenarios {
+  with_two_offers(() => {
+    text = read_file("spring/plan.json") else panic("the plan wasn't saved")
+    (older, rest) = text.cut_text(`,"hosts_with_free_lines":`)
+    expect rest == `["Priya Patel","Tom Okafor"]}`
+    write_file("spring/plan.json", older + "}")
+    expect revise(tom_has_no_offer(), "spring --from 2027-01-19 --out spring")
+      == CommandResult { stdout: two_offers_summary("Tom Okafor", "") + toms_extra_weekend }
+  })
+}

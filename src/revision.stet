@@ -130,6 +130,13 @@ fn earlier_turns(class: Classroom, days: [Day], start: Size, may_keep: Bool) -> 
   turns.Earlier { past, helpers: if may_keep { helpers } else { none } }
 }
 
+fn lost_free_lines(class: Classroom, saved: Saved) -> List<Text> {
+  had_one = places(saved.hosts_with_free_lines)
+  class.families
+    .filter(family => family.free.is_empty() and had_one.has(as_seen(family.name)))
+    .map(family => family.name)
+}
+
 pub fn revise(class: Classroom, saved: Saved, from: Date) -> Plan {
   spec offset = time.days_between(class.calendar.first, from)
   claim succeeds
@@ -186,5 +193,6 @@ pub fn revise(class: Classroom, saved: Saved, from: Date) -> Plan {
     hosts: earlier_hosts(class, saved.diary, start),
     turns: earlier_turns(class, days, start, may_keep_turns),
     same_children_since: if may_keep_turns { saved.roster.since } else { none },
+    lost_free_lines: lost_free_lines(class, saved),
   })
 }

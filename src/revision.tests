@@ -124,3 +124,14 @@ test "a child who joined late gets turns if the plan is revised again from an ea
   again = revised(joined, class + "child: Di", "2027-01-29")
   expect feeders(revised(again, class + "child: Di", "2027-01-18"))[..5].contains("D")
 }
+
+test "hosts who have lost their free lines are found by name, in the class file's order" {
+  (start, _) = class.cut_text("host:")
+  earlier = planned(
+    start
+      + "host: Mr Kim\n free: 2026-01-16\nhost: Ms Lee\n free: 2027-01-16\nhost: Gone\n free: 2027-01-16\nhost: Same"
+  )
+  retyped = start
+    + "host: New\nhost: MS  LEE\n away: 2027-01-23\nhost: Same\nhost: Mr Kim\n# free: 2026-01-16"
+  expect revised(earlier, retyped, "2027-01-19").earlier.lost_free_lines == ["MS  LEE", "Mr Kim"]
+}

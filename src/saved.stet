@@ -15,8 +15,12 @@ pub data Pupil { name: Text, excused_from: List<Text> }
 // Who the turns were shared among, on the days from `since`.
 pub data Roster { since: Date, jobs: List<Text>, children: List<Pupil> }
 
-pub data Saved { generator: Text, diary: Diary, roster: Roster }
-  where diary.days.size > 0, "has no days"
+pub data Saved {
+  generator: Text,
+  diary: Diary,
+  roster: Roster,
+  hosts_with_free_lines: List<Text> = [],  // An earlier version didn't save these.
+} where diary.days.size > 0, "has no days"
 
 pub Saved is Json { is_saved = true }
 
@@ -74,6 +78,9 @@ pub fn Saved.new(plan: Plan) -> Saved {
     generator: "pet-calendar",
     diary: Diary { days: past.days + plan.named_days(), letters: post, charts: charts.list(plan) },
     roster: roster_of(plan),
+    hosts_with_free_lines: plan.class.families
+      .filter(family => not family.free.is_empty())
+      .map(family => family.name),
   }
 }
 

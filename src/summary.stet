@@ -115,6 +115,12 @@ pub fn warnings(plan: Plan) -> List<Text> {
     }
   }
 
+  for name in plan.earlier.lost_free_lines {
+    found.push(
+      "{name} no longer has a free line, so can be given any day. If they've cancelled, remove the host."
+    )
+  }
+
   found
 }
 
