@@ -960,3 +960,27 @@ test "a folder from before free lines were saved is revised without that warning
       == CommandResult { stdout: two_offers_summary("Tom Okafor", "") + toms_extra_weekend }
   })
 }
+
+test "days before --from that are now closed get a warning, and stay as they were" with scenarios {
+  closed = two_offers + "closed: 2027-01-20 to 2027-01-21, 2027-01-25"
+  warnings = """
+    NOT REVISED: Wed 20 Jan 2027 to Thu 21 Jan 2027. School is now closed then, and no host is arranged.
+    NOT REVISED: Mon 25 Jan 2027. School is now closed then, and no host is arranged.
+
+    """
+  with_two_offers(() => {
+    expect revise(closed, "spring --from 2027-01-26 --out pages") == CommandResult {
+      exit_code: 1,
+      stdout: two_offers_summary("UNCOVERED", no_third_host + warnings)
+        + "No letter or chart has changed.\n",
+    }
+
+    expect words_in(saved_page("index.html")).contains(no_third_host + warnings)
+    expect read_file("spring/plan.json") == saved_page("plan.json")
+
+    // They're still warned of once that's saved, and don't make the plan uncovered.
+    expect revise(closed, "pages --from 2027-02-01") == CommandResult {
+      stdout: two_offers_summary("UNCOVERED", warnings) + "No letter or chart has changed.\n",
+    }
+  })
+}
