@@ -21,6 +21,7 @@ type Edit =
   | drop_host
   | close(Days)
   | reopen
+  | change_week([Bool; 7])
   | move_end(sketches.Day)
   | change_job(Place, Job)
   | change_children(Excuses)
@@ -38,6 +39,7 @@ fn edited(take sketch: Sketch, change: Edit) -> Sketch {
     :drop_host => _ = hosts.pop()
     :close(days) => next.closed.push(days)
     :reopen => _ = next.closed.pop()
+    :change_week(week) => next.week = week
     :move_end(shorter_by) => next.shorter_by = shorter_by
     :change_job(at, job) => next.jobs[at] = job
     :change_children(excuses) => next.is_excused = excuses
@@ -251,8 +253,17 @@ fn check_packs(term: Term, from: Int) {
 }
 
 // The warnings of what has changed since the last save come after all the others.
-fn check_warnings(saved_from: Sketch, sketch: Sketch, after: Term) {
+fn check_warnings(saved_from: Sketch, sketch: Sketch, before: Term, after: Term, from: Int) {
   var expected = List<Text>()
+  missed = days_from(0, from).filter(day => before.is_open(day) and not sketch.is_open(day))
+  for first in missed.filter(day => not missed.has(day - 1)) {
+    var last = first
+    while missed.has(last + 1) { last += 1 }
+    expected.push(
+      "NOT REVISED: {sketch.span(first, last)}. School is now closed then, and no host is arranged."
+    )
+  }
+
   for at, host in sketch.hosts {
     if host.free.is_empty()
         and saved_from.hosts.get(at) is some(earlier)
@@ -264,7 +275,10 @@ fn check_warnings(saved_from: Sketch, sketch: Sketch, after: Term) {
   }
 
   warnings = summary.warnings(after.plan)
-  expect warnings == warnings.filter(warning => not warning.contains("free line")) + expected
+  others = warnings.filter(
+    warning => not (warning.contains("NOT REVISED") or warning.contains("free line"))
+  )
+  expect warnings == others + expected
 }
 
 fn check_nothing_more_changes(sketch: Sketch, term: Term, from: Int) {
@@ -293,7 +307,7 @@ fn check(take first: Sketch, steps: [Step]) {
     check_turns(sketch, term, after, from)
     check_sheets(sketch, term, after, from)
     check_packs(after, from)
-    check_warnings(saved_from, sketch, after)
+    check_warnings(saved_from, sketch, term, after, from)
     check_nothing_more_changes(sketch, after, from)
     term = after
   }
@@ -349,5 +363,13 @@ test "the rules are kept whichever families lose some or all of their free lines
     Step { edit_made: :change_offers([offers, offers, offers]), from: 24 },
     Step { edit_made: fewer, from: 24 },
     Step { edit_made: fewer, from: 25 },
+  ])
+}
+
+test "the rules are kept whichever days close before the date, or across it" {
+  set_time_limit(120s)
+  check(ordinary_class(), [
+    Step { edit_made: :close(Days { first: each(9..25), more: each(0, 3) }), from: 24 },
+    Step { edit_made: :change_offers([[], [], []]), from: 28 },
   ])
 }
