@@ -28,6 +28,7 @@
 12. Every host's letter and every chart that a revision changed is listed, and no other.
 13. A stay's line under `--packs` and its letter give the same supplies and portions.
 14. Commenting out a job, child or host, with any note in front, never gives its lines to another.
+15. A revision never passes over a newly closed day in silence.
 
 ## Other rules
 
@@ -104,8 +105,11 @@
   child with most starts just one behind.
 - The teacher's page counts real turns, even of a child who has left, or at a job that has gone or
   that the child is now excused from.
-- Warnings and exit code 1 concern only days from `--from`. That includes a past host's trip to
-  return the hamster on that very day, if they're still listed.
+- A past host's trip to return the hamster on the day of `--from` gets a warning if they're still
+  listed, and are away on that day.
+- A past day is NOT REVISED whether it's now listed as closed or has left the school week. A weekend
+  between two such days parts them into two warnings. Since the past stays as it is, each later
+  revision gives them again.
 - The warning of a lost `free` line is given even if the host has no stay, or the line's dates have
   gone by. It has the name as it's spelled now, and isn't repeated once the revision is saved.
 - A job that has gone keeps its row on the chart of the week of `--from`, if it was due that week.

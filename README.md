@@ -65,6 +65,12 @@ jobs have changed. The output is as for `plan`, and ends with what you have to d
 The same lines are on the teacher's page. They compare the new plan with the saved one only, so act
 on them before you revise again. Leave out `--out` to see them without saving anything.
 
+If the class file closes days before the date that were school days in the saved plan, they stay as
+they were, and you get a warning for each run of them. If they're still to come, revise from a school
+day before them.
+
+    NOT REVISED: Mon 25 Jan 2027. School is now closed then, and no host is arranged.
+
 To record that a host has cancelled, remove the host, or list the dates as `away`. If you delete
 their last `free` line instead, they can have any day, and you get a warning:
 
@@ -73,10 +79,13 @@ their last `free` line instead, they can have any day, and you get a warning:
 It's for each listed host who had such a line when the plan was last saved. A folder from before
 that was recorded can still be revised, but gives no such warning.
 
-Warnings and exit code 1 are only about days from the date. The exit code is 2, and nothing is
-written, if the folder has no readable plan, the first day has changed, or the date isn't a school
-day in both plans. A folder from before there was a plan.json can't be revised, so first run `plan`
-again with the class file that it was made from. NOTES.md has the rules in full.
+Both kinds of warning are on the screen and the teacher's page, after the others: closed days first,
+by date, and then hosts, in the file's order. Neither changes the exit code.
+
+The other warnings, and exit code 1, are only about days from the date. The exit code is 2, and
+nothing is written, if the folder has no readable plan, the first day has changed, or the date isn't
+a school day in both plans. A folder from before there was a plan.json can't be revised, so first
+run `plan` again with the class file that it was made from. NOTES.md has the rules in full.
 
 ## The class file
 

@@ -16,7 +16,8 @@ pub data Earlier {
   hosts: hosting.Earlier = hosting.Earlier {},
   turns: turns.Earlier = turns.Earlier {},
   same_children_since: Date? = none,  // It's none if they or their excuses are new on day 0.
-  lost_free_lines: List<Text> = [],   // The hosts who had a `free` line, and now have none.
+  now_closed: List<Size> = [],  // The places in `past.days` of school days that are now closed.
+  lost_free_lines: List<Text> = [],  // The hosts who had a `free` line, and now have none.
 }
 
 pub type Plan {

@@ -130,6 +130,17 @@ fn earlier_turns(class: Classroom, days: [Day], start: Size, may_keep: Bool) -> 
   turns.Earlier { past, helpers: if may_keep { helpers } else { none } }
 }
 
+fn now_closed(class: Classroom, past: [Day]) -> List<Size> {
+  require past.size <= class.calendar.is_open.size
+
+  var found = List<Size>()
+  for at, day in past {
+    if day.adult is :teacher(_) and not class.calendar.is_open[at] { found.push(at) }
+  }
+
+  found
+}
+
 fn lost_free_lines(class: Classroom, saved: Saved) -> List<Text> {
   had_one = places(saved.hosts_with_free_lines)
   class.families
@@ -193,6 +204,7 @@ pub fn revise(class: Classroom, saved: Saved, from: Date) -> Plan {
     hosts: earlier_hosts(class, saved.diary, start),
     turns: earlier_turns(class, days, start, may_keep_turns),
     same_children_since: if may_keep_turns { saved.roster.since } else { none },
+    now_closed: now_closed(class, days[..start]),
     lost_free_lines: lost_free_lines(class, saved),
   })
 }

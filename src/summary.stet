@@ -97,6 +97,13 @@ fn away_warnings(plan: Plan, stay: Stay) -> List<Text> {
   found
 }
 
+// `span` counts from the first of the past days.
+fn closed_warning(plan: Plan, span: Span) -> Text {
+  days = plan.earlier.past.days
+  dates = Dates { first: days[span.first].date, last: days[span.last].date }
+  "NOT REVISED: {dates.describe()}. School is now closed then, and no host is arranged."
+}
+
 // Returns a sentence for each thing that the teacher has to act on.
 pub fn warnings(plan: Plan) -> List<Text> {
   claim every stay in plan.stays {
@@ -115,6 +122,7 @@ pub fn warnings(plan: Plan) -> List<Text> {
     }
   }
 
+  for span in as_spans(plan.earlier.now_closed) { found.push(closed_warning(plan, span)) }
   for name in plan.earlier.lost_free_lines {
     found.push(
       "{name} no longer has a free line, so can be given any day. If they've cancelled, remove the host."
