@@ -47,9 +47,11 @@ test "a host whose name is retyped is sent the letter again, and it isn't withdr
     """
 }
 
-test "an uncovered stay's letter is neither sent nor withdrawn" {
+test "an uncovered stay's letter is printed again if it changes, and is never withdrawn" {
   nobody = class.replace("host: Mr Kim", "")
-  expect listed(nobody, nobody + "contact: The vet") == "No letter or chart has changed."
+  expect listed(nobody, nobody) == "No letter or chart has changed."
+  expect listed(nobody, nobody + "contact: The vet")
+    == "Print the letter for the uncovered stay of Sat 23 Jan 2027 to Sun 24 Jan 2027."
   expect listed(nobody, class) == """
     Send the letter to Mr Kim for Sat 23 Jan 2027 to Sun 24 Jan 2027.
     Print the chart for Mon 18 Jan 2027 to Sun 24 Jan 2027.

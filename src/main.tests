@@ -577,6 +577,7 @@ test "a weekend that nobody can now take is uncovered, until it's in the past" w
         UNCOVERED: Sat 27 Feb 2027 to Sun 28 Feb 2027. No host is free then.
         Ms Rivera has the school days. Nothing is arranged after Mon 1 Mar 2027.
         Withdraw the letter to Sam Reed for Sat 27 Feb 2027 to Sun 28 Feb 2027.
+        Print the letter for the uncovered stay of Sat 27 Feb 2027 to Sun 28 Feb 2027.
         Print the chart for Mon 22 Feb 2027 to Sun 28 Feb 2027.
 
         """,
@@ -982,5 +983,19 @@ test "days before --from that are now closed get a warning, and stay as they wer
     expect revise(closed, "pages --from 2027-02-01") == CommandResult {
       stdout: two_offers_summary("UNCOVERED", warnings) + "No letter or chart has changed.\n",
     }
+  })
+}
+
+test "an uncovered stay's letter is listed if it reads differently" with scenarios {
+  to_do = "Print the letter for the uncovered stay of Sat 30 Jan 2027 to Sun 31 Jan 2027."
+  with_two_offers(() => {
+    expect revise(two_offers.replace("10 g", "15 g"), "spring --from 2027-01-25 --out pages")
+      == CommandResult {
+        exit_code: 1,
+        stdout: "{two_offers_summary("UNCOVERED", no_third_host)}{to_do}\n",
+      }
+
+    expect words_in(saved_page("index.html")).lines().has(to_do)
+    expect saved_page("letter-2027-01-30.html").contains("4 × 15 g")
   })
 }
