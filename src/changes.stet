@@ -79,6 +79,13 @@ pub fn between(before: Diary, after: Diary) -> List<Change> {
   // No other is.
   claim every change in result { is_needed(change, before, after) }
 
+  // If there's nothing to do, nobody is left with an old letter or none, whoever it's for.
+  claim if result.is_empty() {
+    every letter in after.letters {
+      any sent in before.letters { sent.dates == letter.dates and sent.page == letter.page }
+    }
+  }
+
   var found = List<Change>()
   for letter in before.letters {
     host = letter.host else continue

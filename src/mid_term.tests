@@ -187,14 +187,20 @@ fn check_turns(sketch: Sketch, before: Term, after: Term, from: Int) {
   }
 }
 
-// A letter to a host, or a chart, as it's printed. `name` is how the teacher is told of it.
+// A letter or a chart, as it's printed. `name` is how the teacher is told of it.
 type Sheet { name: Text, first: Int, last: Int, html: Text }
 
 fn Term.letters(self, sketch: Sketch) -> List<Sheet> {
-  Saved(@plan).diary.letters.filter_map(letter => {
+  Saved(@plan).diary.letters.map(letter => {
     first = time.days_between(@days[0].date, letter.dates.first)
     last = time.days_between(@days[0].date, letter.dates.last)
-    name = "the letter to Host{try @host(first)} for {sketch.span(first, last)}"
+    whose = if @host(first) is some(host) {
+      "to Host{host} for"
+    } else {
+      "for the uncovered stay of"
+    }
+
+    name = "the letter {whose} {sketch.span(first, last)}"
     Sheet { name, first, last, html: letter.page }
   })
 }
@@ -226,11 +232,13 @@ fn check_sheets(sketch: Sketch, before: Term, after: Term, from: Int) {
 
   var lines = List<Text>()
   for sheet in sent {
+    if before.host(sheet.first) is none { continue }
     if not post.any(other => other.name == sheet.name) { lines.push("Withdraw {sheet.name}.") }
   }
 
   for sheet in post {
-    if not sent.has(sheet) { lines.push("Send {sheet.name}.") }
+    verb = if after.host(sheet.first) is none { "Print" } else { "Send" }
+    if not sent.has(sheet) { lines.push("{verb} {sheet.name}.") }
   }
 
   for sheet in pinned {
@@ -241,8 +249,11 @@ fn check_sheets(sketch: Sketch, before: Term, after: Term, from: Int) {
     if not pinned.has(sheet) { lines.push("Print {sheet.name}.") }
   }
 
-  if lines.is_empty() { lines.push("No letter or chart has changed.") }
-  expect changes.lines(changes_between(before.plan, after.plan)) == lines
+  // An uncovered stay's letter that has gone isn't listed, so something else has to be.
+  said = changes.lines(changes_between(before.plan, after.plan))
+  is_unchanged = post == sent and wall == pinned
+  expect said == if is_unchanged { ["No letter or chart has changed."] } else { lines }
+  expect not said.is_empty()
 }
 
 // There's a line for each letter that's saved from the date, covered or not, and they agree.
