@@ -25,7 +25,9 @@
     already late is due on it. Rule 7 is judged on the counts that the turns were shared from.
 11. A break that still works keeps its hosts. Revising again with the same file, from the same date
     or later, changes no letter or chart.
-12. Every host's letter and every chart that a revision changed is listed, and no other.
+12. Every letter and chart that a revision changed is listed, and no other, except an uncovered
+    stay's letter that has gone. "No letter or chart has changed" is only said when it's true of
+    every letter and chart.
 13. A stay's line under `--packs` and its letter give the same supplies and portions.
 14. Commenting out a job, child or host, with any note in front, never gives its lines to another.
 15. A revision never passes over a newly closed day in silence.
@@ -113,9 +115,9 @@
 - The warning of a lost `free` line is given even if the host has no stay, or the line's dates have
   gone by. It has the name as it's spelled now, and isn't repeated once the revision is saved.
 - A job that has gone keeps its row on the chart of the week of `--from`, if it was due that week.
-- A saved letter is withdrawn if no stay has its host and dates. A letter is sent, and a chart
+- A host's letter is withdrawn if no stay has its host and dates. A letter is sent, and a chart
   printed, if it's new or reads differently, even by a picture. A chart is taken down if its week
-  now has none. An uncovered stay's letter is never listed.
+  now has none.
 - A letter that an earlier version saved with unused supplies stays word for word if it's past.
   Otherwise it now reads differently, so it's listed to send.
 - `revise` reads only plan.json in the saved folder, so it doesn't see changes made to a page by

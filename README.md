@@ -60,7 +60,11 @@ jobs have changed. The output is as for `plan`, and ends with what you have to d
 
     Withdraw the letter to Priya Patel for Sat 23 Jan 2027 to Sun 24 Jan 2027.
     Send the letter to Mei Chen for Sat 23 Jan 2027 to Sun 24 Jan 2027.
+    Print the letter for the uncovered stay of Sat 30 Jan 2027 to Sun 31 Jan 2027.
     Print the chart for Mon 18 Jan 2027 to Sun 24 Jan 2027.
+
+An uncovered stay's letter is listed among those to send if it's new or reads differently, so that
+you can give it to whoever steps in. One that has gone isn't listed.
 
 The same lines are on the teacher's page. They compare the new plan with the saved one only, so act
 on them before you revise again. Leave out `--out` to see them without saving anything.
@@ -206,9 +210,9 @@ changed class by name, which is only tested.
 - **Revised turns.** Either every turn stays with the child who had it, or the turns are shared
   fairly, counting past ones. For that count, nobody starts more than one behind the child with
   most. Which of the two happens is only tested.
-- **What changed.** Each host's letter and each chart that has gone, is new or differs is listed,
-  and no other. An uncovered stay's letter never is. Telling whether two differ, and the list's
-  words and order, are only tested.
+- **What changed.** Each letter and chart that has gone, is new or differs is listed, and no other,
+  except an uncovered stay's letter that has gone. That something else is then listed is only
+  tested. So are telling whether two differ, and the list's words and order.
 - **Refusals.** Once both files have been read, a revision is only refused if the first day has
   changed, or the date isn't a school day in both plans. It saves nothing if it's refused, or has no
   `--out`.

@@ -4,7 +4,7 @@ import ./charts
 import ./diary { Chart, Dates, Diary, Letter }
 import ./names { as_seen }
 
-// Whether both letters are to one host, for the same days.
+// Whether both letters are to one host or to none, for the same days.
 fn is_same_stay(a: Letter, b: Letter) -> Bool {
   a.dates == b.dates and a.host.map(name => as_seen(name)) == b.host.map(name => as_seen(name))
 }
@@ -32,7 +32,7 @@ fn has_chart(diary: Diary, chart: Chart) -> Bool {
 
 pub type Change =
   | withdraw(host: Text, dates: Dates)
-  | send(host: Text, dates: Dates)
+  | send(host: Text?, dates: Dates)  // `host` is none if the stay is uncovered.
   | take_down(Dates)
   | print(Dates)
 
@@ -55,7 +55,7 @@ spec fn is_needed(change: Change, before: Diary, after: Diary) -> Bool {
 
 // Returns the changes kind by kind, each in date order.
 pub fn between(before: Diary, after: Diary) -> List<Change> {
-  // Each letter and chart that changed is listed.
+  // Each letter and chart that changed is listed, except an uncovered stay's letter that has gone.
   claim every letter in before.letters {
     if letter.host is some(host) and not has_stay(after, letter) {
       result.has(:withdraw(host, letter.dates))
@@ -63,9 +63,7 @@ pub fn between(before: Diary, after: Diary) -> List<Change> {
   }
 
   claim every letter in after.letters {
-    if letter.host is some(host) and not has_letter(before, letter) {
-      result.has(:send(host, letter.dates))
-    }
+    has_letter(before, letter) or result.has(:send(letter.host, letter.dates))
   }
 
   claim every chart in before.charts {
@@ -93,8 +91,7 @@ pub fn between(before: Diary, after: Diary) -> List<Change> {
   }
 
   for letter in after.letters {
-    host = letter.host else continue
-    if not has_letter(before, letter) { found.push(:send(host, letter.dates)) }
+    if not has_letter(before, letter) { found.push(:send(letter.host, letter.dates)) }
   }
 
   for chart in before.charts {
@@ -112,7 +109,8 @@ pub fn lines(changes: [Change]) -> List<Text> {
   if changes.is_empty() { return ["No letter or chart has changed."] }
   changes.map(change => match change {
     :withdraw(host, dates) => "Withdraw the letter to {host} for {dates.describe()}."
-    :send(host, dates) => "Send the letter to {host} for {dates.describe()}."
+    :send(some(host), dates) => "Send the letter to {host} for {dates.describe()}."
+    :send(none, dates) => "Print the letter for the uncovered stay of {dates.describe()}."
     :take_down(dates) => "Take down the chart for {dates.describe()}."
     :print(dates) => "Print the chart for {dates.describe()}."
   })
