@@ -200,6 +200,9 @@ changed class by name, which is only tested.
 
 - **The past.** The days and letters from before the date are saved again unchanged, and each chart
   that ends before it keeps its jobs and names. Only the days from the date are planned.
+- **Days closed in the past.** Each day before the date that's a school day in the saved plan and
+  closed in the class file has a warning in the teacher's list. That it gives the right dates, that
+  it's shown, and that no other day gets one are only tested.
 - **The changed class.** Those days follow the class file's calendar, gaps, excuses, reserve and
   hosts' dates. That they follow its `uses` and `adults only` lines is only tested.
 - **Gaps across the date.** A job's first deadline is one gap after it was last due in the saved
@@ -229,9 +232,9 @@ changed class by name, which is only tested.
 - Which child goes next among those with equally few turns.
 - Which school day a big cleaning moves to, and that it isn't done needlessly often.
 - The rest of revising: writing and reading plan.json, matching names, when turns stay as saved, the
-  ties between hosts, the chart for the week of the date, the count of real turns, the warning for a
-  past host's return, and that revising again changes nothing. Tests revise made-up classes up to
-  four times running, and check them against a slow model.
+  ties between hosts, the chart for the week of the date, the count of real turns, the warnings for a
+  past host's return and a lost `free` line, and that revising again changes nothing. Tests revise
+  made-up classes up to four times running, and check them against a slow model.
 - That `--packs` has a line for each stay, with the supplies and portions of its letter, and changes
   no page. Both are written from one list, and tests compare their words for made-up classes, before
   and after revising.

@@ -132,6 +132,10 @@ fn earlier_turns(class: Classroom, days: [Day], start: Size, may_keep: Bool) -> 
 
 fn now_closed(class: Classroom, past: [Day]) -> List<Size> {
   require past.size <= class.calendar.is_open.size
+  claim every at in result { at < past.size }
+  claim every at, day in past {
+    result.has(at) == (day.adult is :teacher(_) and not class.calendar.is_open[at])
+  }
 
   var found = List<Size>()
   for at, day in past {
@@ -188,6 +192,14 @@ pub fn revise(class: Classroom, saved: Saved, from: Date) -> Plan {
         is_counted_from(result.class.families[at].free, family.free, offset)
           and is_counted_from(result.class.families[at].away, family.away, offset)
       }
+  }
+
+  // Each past day that's left to the teacher although school is now closed is noted, and no other.
+  claim if succeeds {
+    result.earlier.now_closed.all(day => day < offset) and every day in 0..offset {
+      result.earlier.now_closed.has(day)
+        == (saved.diary.days[day].adult is :teacher(_) and not class.calendar.is_open[day])
+    }
   }
 
   days = saved.diary.days

@@ -29,6 +29,10 @@ pub fn rows(plan: Plan) -> List<Row> {
 
 // Joins days that follow each other into spans. The days have to be in order.
 fn as_spans(days: [Int]) -> List<Span> {
+  claim every day in days {
+    any span in result { span.first <= day <= span.last }
+  }
+
   var spans = List<Span>()
   for day in days {
     if spans.last() is some(span) and span.last + 1 == day {
@@ -111,6 +115,13 @@ pub fn warnings(plan: Plan) -> List<Text> {
   }
 
   claim if return_warning(plan) is some(warning) { result.has(warning) }
+
+  // No past day that's now closed is passed over in silence.
+  claim every day in plan.earlier.now_closed {
+    any span in as_spans(plan.earlier.now_closed) {
+      span.first <= day <= span.last and result.has(closed_warning(plan, span))
+    }
+  }
 
   var found =
     plan.stays.filter(stay => stay.host is none).map(stay => uncovered_warning(plan, stay))
