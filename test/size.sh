@@ -28,3 +28,14 @@ grep -q '^Withdraw the letter to Host 7 ' summary
 [ "$(grep '^Withdraw' summary | grep -vc 'Host 7 ')" -eq 0 ]
 grep '^Pack for' summary | head -n 1 | grep -q '^Pack for Sat 17 Jan 2032 '
 "$PROGRAM" revise changed.txt pages --from 2033-03-02 | grep -q '^No letter or chart has changed'
+
+# Every host loses a free line, and school turns out to have been closed on Wednesdays.
+awk '1; /^host:/ { print " free: 2027-01-11 to 2037-01-12" }' class.txt > offers.txt
+"$PROGRAM" plan offers.txt --out pages > summary
+echo 'school days: Mon, Tue, Thu, Fri' | cat class.txt - > changed.txt
+start=$(date +%s)
+"$PROGRAM" revise changed.txt pages --from 2037-01-08 --out pages > summary
+echo "warning of those took $(( $(date +%s) - start )) s"
+[ "$(grep -c 'no longer has a free line' summary)" -eq 100 ]
+[ "$(grep -c '^NOT REVISED: Wed' summary)" -eq 459 ]
+[ "$(grep -c 'NOT REVISED: Wed' pages/index.html)" -eq 459 ]
