@@ -2,10 +2,9 @@
 
 ## Open questions
 
-- **Should a pack leave out a job that isn't due in the stay, but would be if the stay ran over?**
-  It doesn't, since the pack wouldn't last through the reserve (rule 5). In the example, vegetables
-  are next due on Monday 1 February, so the pack for the weekend before keeps its one spare portion.
-  To leave such spares out too, rule 5 and the letter's promise about spares would have to change.
+- **Should "No letter or chart has changed" count changes made to a page by hand?** It doesn't, since
+  `revise` compares the new pages with those that were last saved, in plan.json. So `--out` can
+  replace a letter that the teacher has typed a note into, and still say those words.
 
 ## Rules that must always hold
 

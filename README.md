@@ -48,6 +48,10 @@ A job's supplies are left out if it doesn't come up during the stay. But a pack 
 the reserve, so a job that would fall due in those days keeps its spares. The letter describes every
 job either way.
 
+With a two-day reserve, a weekly cleaning late in the week keeps its bedding out of weekend packs.
+One on Monday or Tuesday falls within the reserve, so its bedding goes home as a spare. To have it on
+Thursdays, give the Thursday before the first day as its `last done`, as the example does.
+
 ## Changing the plan in mid-term
 
 Change class.txt, and name the saved folder and the first school day that may change:
