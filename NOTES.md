@@ -2,9 +2,9 @@
 
 ## Open questions
 
-- **Should "No letter or chart has changed" count changes made to a page by hand?** It doesn't, since
-  `revise` compares the new pages with those that were last saved, in plan.json. So `--out` can
-  replace a letter that the teacher has typed a note into, and still say those words.
+- **Should "No letter or chart has changed" count changes made to a page by hand?** It doesn't,
+  since `revise` compares the new pages with those that were last saved, in plan.json. So `--out`
+  can replace a letter that the teacher has typed a note into, and still say those words.
 
 ## Rules that must always hold
 

@@ -49,8 +49,8 @@ the reserve, so a job that would fall due in those days keeps its spares. The le
 job either way.
 
 With a two-day reserve, a weekly cleaning late in the week keeps its bedding out of weekend packs.
-One on Monday or Tuesday falls within the reserve, so its bedding goes home as a spare. To have it on
-Thursdays, give the Thursday before the first day as its `last done`, as the example does.
+One on Monday or Tuesday falls within the reserve, so its bedding goes home as a spare. To have it
+on Thursdays, give the Thursday before the first day as its `last done`, as the example does.
 
 ## Changing the plan in mid-term
 
@@ -74,8 +74,8 @@ The same lines are on the teacher's page. They compare the new plan with the sav
 on them before you revise again. Leave out `--out` to see them without saving anything.
 
 If the class file closes days before the date that were school days in the saved plan, they stay as
-they were, and you get a warning for each run of them. If they're still to come, revise from a school
-day before them.
+they were, and you get a warning for each run of them. If they're still to come, revise from a
+school day before them.
 
     NOT REVISED: Mon 25 Jan 2027. School is now closed then, and no host is arranged.
 
@@ -236,8 +236,8 @@ changed class by name, which is only tested.
 - Which child goes next among those with equally few turns.
 - Which school day a big cleaning moves to, and that it isn't done needlessly often.
 - The rest of revising: writing and reading plan.json, matching names, when turns stay as saved, the
-  ties between hosts, the chart for the week of the date, the count of real turns, the warnings for a
-  past host's return and a lost `free` line, and that revising again changes nothing. Tests revise
+  ties between hosts, the chart for the week of the date, the count of real turns, the warnings for
+  a past host's return and a lost `free` line, and that revising again changes nothing. Tests revise
   made-up classes up to four times running, and check them against a slow model.
 - That `--packs` has a line for each stay, with the supplies and portions of its letter, and changes
   no page. Both are written from one list, and tests compare their words for made-up classes, before

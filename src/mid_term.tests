@@ -1,7 +1,6 @@
 // Revises made-up classes several times running, and checks each result against a slow model of
 // the rules. A day is counted from the first day of term.
 
-import arrays
 import time
 import ./changes
 import ./charts
@@ -368,8 +367,8 @@ test "the rules are kept whichever day a family cancels, or school closes" {
 test "the rules are kept whichever families lose some or all of their free lines" {
   set_time_limit(120s)
   offers: List<Days> = [Days { first: 5, more: 1 }, Days { first: 26, more: 1 }]
-  counts = [each(0..=2), each(0..=2), each(0..=2)]
-  fewer = Edit.change_offers(arrays.map(counts, count => copy offers[..count]))
+  (a, b, c) = (each(0..=2), each(0..=2), each(0..=2))
+  fewer = Edit.change_offers([offers[..a], offers[..b], offers[..c]])
   check(ordinary_class(), [
     Step { edit_made: :change_offers([offers, offers, offers]), from: 24 },
     Step { edit_made: fewer, from: 24 },
