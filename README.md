@@ -70,8 +70,9 @@ jobs have changed. The output is as for `plan`, and ends with what you have to d
 An uncovered stay's letter is listed among those to send if it's new or reads differently, so that
 you can give it to whoever steps in. One that has gone isn't listed.
 
-The same lines are on the teacher's page. They compare the new plan with the saved one only, so act
-on them before you revise again. Leave out `--out` to see them without saving anything.
+The same lines are on the teacher's page. They compare the new plan with the plan as it was last
+saved, so changes that you made to a page by hand don't count. Act on them before you revise again.
+Leave out `--out` to see them without saving anything.
 
 If the class file closes days before the date that were school days in the saved plan, they stay as
 they were, and you get a warning for each run of them. If they're still to come, revise from a
