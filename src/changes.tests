@@ -1,12 +1,9 @@
+import ./classes { opening }
 import ./reading { planned, revised }
 import ./saved { Saved }
 
 const class = """
-  pet: Biscuit
-  teacher: Ms Rivera
-  first day: 2027-01-11
-  last day: 2027-01-25
-  reserve: 1 day
+  {opening("2027-01-11", "2027-01-25")}
   job: Feed
     gap: 1 day
   child: Ada

@@ -1,12 +1,9 @@
 import ./class_file { example }
+import ./classes { opening }
 import ./reading { planned, revised, words_of }
 
 const small_class = """
-  pet: Biscuit
-  teacher: Ms Rivera
-  first day: 2027-01-14
-  last day: 2027-01-18
-  reserve: 1 day
+  {opening("2027-01-14", "2027-01-18")}
   job: Feed
     gap: 1 day
   job: Weigh

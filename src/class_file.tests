@@ -1,13 +1,10 @@
 import unicode
+import ./classes { opening }
 import ./classroom { Supply }
 import ./sketches { Sketch }
 
 const smallest = """
-  pet: Biscuit
-  teacher: Ms Rivera
-  first day: 2027-01-11
-  last day: 2027-01-18
-  reserve: 1 day
+  {opening("2027-01-11", "2027-01-18")}
   job: Feed
     gap: 3 days
 

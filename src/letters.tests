@@ -1,4 +1,5 @@
 import ./class_file { example }
+import ./classes { opening }
 import ./packs { Portions }
 import ./reading { planned, words_of }
 
@@ -134,11 +135,7 @@ test "a unit with an unknown word in it is never added up" (spelling: List<Lette
 
 test "a job that next falls due after the last of all dates says so" {
   class = """
-    pet: Biscuit
-    teacher: Ms Rivera
-    first day: 9999-12-24
-    last day: 9999-12-31
-    reserve: 0 days
+    {opening("9999-12-24", "9999-12-31", reserve: "0 days")}
     job: Feed
       gap: 7 days
     job: Clean

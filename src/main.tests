@@ -3,6 +3,7 @@ import markup
 import server/scenarios {
   CommandResult, check_all_or_nothing, check_concurrent, read_file, run_command, write_file,
 }
+import ./classes { full_opening }
 import ./page
 import ./reading { planned, words_in }
 import ./sketches { Sketch }
@@ -84,12 +85,7 @@ test "the teacher is warned if a host is away when they're to collect or return"
 // A class with one job and a child called Amara. `rest` starts on line 11.
 fn small_class(first_day: Str, last_day: Str, rest: Str) -> Text {
   """
-    pet: Biscuit
-    teacher: Ms Rivera
-    first day: {first_day}
-    last day: {last_day}
-    reserve: 2 days
-    school days: Mon, Tue, Wed, Thu, Fri
+    {full_opening(first_day, last_day)}
     job: Feed
       gap: 1 day
       uses: hamster mix, 10 g
@@ -400,12 +396,7 @@ test "two runs at once don't mix their pages" with scenarios {
 
 // The class that the tests of `revise` start from.
 const spring_term = """
-  pet: Biscuit
-  teacher: Ms Rivera
-  first day: 2027-01-11
-  last day: 2027-03-01
-  reserve: 2 days
-  school days: Mon, Tue, Wed, Thu, Fri
+  {full_opening("2027-01-11", "2027-03-01")}
   closed: 2027-02-15 to 2027-02-19
   job: Fill the food bowl
     gap: 1 day
@@ -656,12 +647,7 @@ const two_hosts = "host: Priya Patel\nhost: Tom Okafor"
 // A class whose last job is to clean the cage each week, for the tests of --packs.
 fn cleaning_class(last_day: Str, before: Str, hosts: Str = two_hosts) -> Text {
   """
-    pet: Biscuit
-    teacher: Ms Rivera
-    first day: 2027-01-11
-    last day: {last_day}
-    reserve: 2 days
-    school days: Mon, Tue, Wed, Thu, Fri
+    {full_opening("2027-01-11", last_day)}
     {before}
     job: Clean the cage
       gap: 7 days
@@ -876,12 +862,7 @@ test "a letter saved with unused supplies stays if it's past, or else is sent ag
 
 // Its notes look like the slips that are refused, but aren't. Nobody is free on the third weekend.
 const two_offers = """
-  pet: Biscuit
-  teacher: Ms Rivera
-  first day: 2027-01-11
-  last day: 2027-02-01
-  reserve: 2 days
-  school days: Mon, Tue, Wed, Thu, Fri
+  {full_opening("2027-01-11", "2027-02-01")}
   job: Feed
     gap: 1 days
     uses: hamster mix, 10 g

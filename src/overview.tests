@@ -1,11 +1,8 @@
+import ./classes { opening }
 import ./reading { planned, revised, words_of }
 
 const class = """
-  pet: Biscuit
-  teacher: Ms Rivera
-  first day: 2027-01-15
-  last day: 2027-01-25
-  reserve: 1 day
+  {opening("2027-01-15", "2027-01-25")}
   job: Feed
     gap: 1 day
   job: Weigh

@@ -1,12 +1,9 @@
+import ./classes { opening }
 import ./reading { planned, revised }
 
 // Three weeks from Monday 11 January 2027.
 const class = """
-  pet: Biscuit
-  teacher: Ms Rivera
-  first day: 2027-01-11
-  last day: 2027-02-01
-  reserve: 1 day
+  {opening("2027-01-11", "2027-02-01")}
   job: Feed
     gap: 1 day
   job: Clean
