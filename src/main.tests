@@ -1,4 +1,5 @@
-// These tests run the real main on a simulated machine.
+// These tests, and those in commands/, run the real main on a simulated machine.
+
 import markup
 import server/scenarios {
   CommandResult, check_all_or_nothing, check_concurrent, read_file, run_command, write_file,
@@ -8,9 +9,13 @@ import ./page
 import ./reading { planned, words_in }
 import ./sketches { Sketch }
 
-fn with_class(text: Str, scene: fn()) {
+pub fn with_class(text: Str, scene: fn()) {
   files: [(Str, [u8])] = [("class.txt", text)]
   scenarios.run(main, autostart: false, files: files, scene)
+}
+
+pub fn saved_page(name: Str) -> Text {
+  read_file("pages/{name}") else panic("the page wasn't saved")
 }
 
 // The example, with nobody to take the last two days of half term.
@@ -66,236 +71,6 @@ test "a class with no children or hosts is told what's missing" with scenarios {
     expect result.stdout.count("No host is free then.") == 6
     expect result.stdout.contains("No child may do \"Clean the cage\", so it goes to Ms Rivera.")
     expect not result.stdout.contains("Health check")
-  })
-}
-
-test "the teacher is warned if a host is away when they're to collect or return" with scenarios {
-  trips = "away: 2027-01-11 to 2027-01-15, 2027-01-19, 2027-02-13"
-  only_mei = class_file.example.replace("away: 2027-02-18", "away: 2027-01-16, 2027-02-18")
-  with_class(only_mei.replace("away: 2027-02-13", trips), () => {
-    result = run_command("plan class.txt")
-    expect result.exit_code == 0
-    expect result.stdout.contains("""
-      Mei Chen is away on Fri 15 Jan 2027, but is asked to collect Biscuit from school that day.
-      Mei Chen is away on Tue 19 Jan 2027, but is asked to return Biscuit to school that day.
-      """)
-  })
-}
-
-// A class with one job and a child called Amara. `rest` starts on line 11.
-fn small_class(first_day: Str, last_day: Str, rest: Str) -> Text {
-  """
-    {full_opening(first_day, last_day)}
-    job: Feed
-      gap: 1 day
-      uses: hamster mix, 10 g
-    child: Amara
-    {rest}
-
-    """
-}
-
-fn half_term(hosts: Str) -> Text {
-  small_class("2027-02-12", "2027-02-22", "child: Ben\nclosed: 2027-02-15 to 2027-02-19\n{hosts}")
-}
-
-// What's printed when Priya Patel has the first five days of half term.
-fn shared_half_term(next_host: Str, warnings: Str = "") -> CommandResult {
-  CommandResult {
-    stdout: """
-      Care plan for Biscuit, Fri 12 Feb 2027 to Mon 22 Feb 2027
-
-      Out of class                        Days  Host
-      Sat 13 Feb 2027 to Wed 17 Feb 2027     5  Priya Patel
-      Thu 18 Feb 2027 to Sun 21 Feb 2027     4  {next_host}
-
-      {warnings}Ms Rivera has the school days. Nothing is arranged after Mon 22 Feb 2027.
-
-      """,
-  }
-}
-
-fn saved_page(name: Str) -> Text {
-  read_file("pages/{name}") else panic("the page wasn't saved")
-}
-
-test "families who share a break meet on the evening before the first is away" with scenarios {
-  hosts = """
-    host: Priya Patel
-      away: 2027-02-18 to 2027-02-28
-    host: Tom Okafor
-      free: 2027-02-17 to 2027-02-21
-    """
-  with_class(half_term(hosts), () => {
-    expect run_command("plan class.txt --out pages") == shared_half_term("Tom Okafor")
-    expect saved_page("letter-2027-02-13.html")
-      .contains("Hand over on Wednesday 17 February 2027</b>, in the evening, to Tom Okafor.")
-    expect saved_page("letter-2027-02-18.html")
-      .contains("Collect on Wednesday 17 February 2027</b>, in the evening, from Priya Patel.")
-  })
-}
-
-test "if the next family is away that evening, they meet in the morning" with scenarios {
-  hosts = """
-    host: Priya Patel
-      away: 2027-02-12, 2027-02-18 to 2027-02-28
-    host: Tom Okafor
-      away: 2027-02-13 to 2027-02-17, 2027-02-22
-    """
-  warnings = """
-    Priya Patel is away on Fri 12 Feb 2027, but is asked to collect Biscuit from school that day.
-    Priya Patel is away on Thu 18 Feb 2027, but is asked to hand Biscuit over to Tom Okafor that day.
-    Tom Okafor is away on Mon 22 Feb 2027, but is asked to return Biscuit to school that day.
-
-    """
-  with_class(half_term(hosts), () => {
-    expect run_command("plan class.txt --out pages") == shared_half_term("Tom Okafor", warnings)
-    expect warnings.lines().all(warning => saved_page("index.html").contains(warning))
-    expect saved_page("letter-2027-02-13.html")
-      .contains("Hand over on Thursday 18 February 2027</b>, in the morning, to Tom Okafor.")
-    expect saved_page("letter-2027-02-18.html")
-      .contains("Collect on Thursday 18 February 2027</b>, in the morning, from Priya Patel.")
-  })
-}
-
-// Plans the weekends of 16 and 23 January, and expects these hosts and warnings.
-fn check_weekends(hosts: Str, first: Str, second: Str, warnings: Str = "") {
-  with_class(small_class("2027-01-11", "2027-01-25", "child: Ben\n{hosts}"), () => {
-    expect run_command("plan class.txt --out pages") == CommandResult {
-      stdout: """
-        Care plan for Biscuit, Mon 11 Jan 2027 to Mon 25 Jan 2027
-
-        Out of class                        Days  Host
-        Sat 16 Jan 2027 to Sun 17 Jan 2027     2  {first}
-        Sat 23 Jan 2027 to Sun 24 Jan 2027     2  {second}
-
-        {warnings}Ms Rivera has the school days. Nothing is arranged after Mon 25 Jan 2027.
-
-        """,
-    }
-  })
-}
-
-test "a family that can collect is chosen over one that's away" with scenarios {
-  hosts = "host: Priya Patel\n  away: 2027-01-15\nhost: Tom Okafor"
-  check_weekends(hosts, "Tom Okafor", "Priya Patel")
-}
-
-test "if all who can stay longest have a clash, the one with fewest is chosen" with scenarios {
-  hosts = """
-    host: Priya Patel
-      away: 2027-01-15, 2027-01-18, 2027-01-25
-    host: Tom Okafor
-      away: 2027-01-18
-    host: Mei Chen
-      free: 2027-01-16
-    """
-  warning =
-    "Tom Okafor is away on Mon 18 Jan 2027, but is asked to return Biscuit to school that day.\n"
-  check_weekends(hosts, "Tom Okafor", "Tom Okafor", warning)
-}
-
-test "the rest of a break goes to a family that isn't away the evening before" with scenarios {
-  hosts = """
-    host: Priya Patel
-      away: 2027-02-18 to 2027-02-28
-    host: Tom Okafor
-      away: 2027-02-13 to 2027-02-17
-    host: Mei Chen
-      free: 2027-02-18 to 2027-02-21
-    """
-  with_class(half_term(hosts), () => {
-    expect run_command("plan class.txt --out pages") == shared_half_term("Mei Chen")
-    expect saved_page("letter-2027-02-13.html")
-      .contains("Hand over on Wednesday 17 February 2027</b>, in the evening, to Mei Chen.")
-    expect saved_page("letter-2027-02-18.html")
-      .contains("Collect on Wednesday 17 February 2027</b>, in the evening, from Priya Patel.")
-  })
-}
-
-test "a note that isn't a comment is refused, and nothing is written" with scenarios {
-  (rest, line) = each(
-    ("child: Ben #allergic to hay\nhost: Tom Okafor", 11),
-    ("child: Ben\nhost: Tom Okafor\n  contact: 555-0122# never answers", 13),
-  )
-  with_class(small_class("2027-01-11", "2027-01-18", rest), () => {
-    expect run_command("plan class.txt --out pages") == CommandResult {
-      exit_code: 2,
-      stderr: "class.txt: line {line}: to write a comment, put a space on each side of the #. Any other # needs a digit straight after it, as in \"Room #4\"\n",
-    }
-
-    expect read_file("pages/charts.html") is none
-  })
-}
-
-test "a host or child commented out with a note in front is refused" with scenarios {
-  (rest, line, heading) = each(
-    (
-      "host: Priya Patel\n  free: 2027-01-16 to 2027-01-17\n# MOVED host: Tom Okafor\n  free: 2027-01-23 to 2027-01-24",
-      14,
-      "host: Tom Okafor",
-    ),
-    ("#- left at Christmas, Child: Ben\n  excused from: Feed\nhost: Priya Patel", 12, "child: Ben"),
-  )
-  with_class(small_class("2027-01-11", "2027-01-25", rest), () => {
-    expect run_command("plan class.txt") == CommandResult {
-      exit_code: 2,
-      stderr: "class.txt: line {line}: this belongs to \"{heading}\", which is commented out. Put a # before this line too, or reword the comment if it's only a note\n",
-    }
-  })
-}
-
-test "two supplies on one line are refused" with scenarios {
-  both = "10 g{each(";", " and")} sunflower seeds, 5 g"
-  class = small_class("2027-01-15", "2027-01-18", "host: Priya Patel").replace("10 g", both)
-  with_class(class, () => {
-    expect run_command("plan class.txt --packs") == CommandResult {
-      exit_code: 2,
-      stderr: "class.txt: line 9: each supply needs its own line, with one comma and no semicolon. Write a number without commas, as in \"bedding, 1500 ml\"\n",
-    }
-  })
-}
-
-test "a # is kept before a digit, and ignored in a comment" with scenarios {
-  rest = "child: Ben # allergic, see #notes\nhost: Tom Okafor #2\ncontact: Room #4"
-  with_class(small_class("2027-01-11", "2027-01-18", rest), () => {
-    expect run_command("plan class.txt --out pages") == CommandResult {
-      stdout: """
-        Care plan for Biscuit, Mon 11 Jan 2027 to Mon 18 Jan 2027
-
-        Out of class                        Days  Host
-        Sat 16 Jan 2027 to Sun 17 Jan 2027     2  Tom Okafor #2
-
-        Ms Rivera has the school days. Nothing is arranged after Mon 18 Jan 2027.
-
-        """,
-    }
-
-    expect not saved_page("charts.html").contains("allergic")
-    expect saved_page("letter-2027-01-16.html").contains("If you need help: Room #4")
-  })
-}
-
-test "a holiday in the wrong year gets a warning" with scenarios {
-  with_class(class_file.example.replace("2027-01-18", "2026-01-18"), () => {
-    result = run_command("plan class.txt")
-    expect result.exit_code == 0
-    expect result.stderr
-      == "class.txt: line 12: warning: a date here is outside the plan. Check its year\n"
-  })
-}
-
-test "input that can't be used is refused with 2" with scenarios {
-  with_class("pet Biscuit", () => {
-    expect run_command("plan class.txt") == CommandResult {
-      exit_code: 2,
-      stderr: "class.txt: line 1: expected a colon, as in \"pet: Biscuit\"\n",
-    }
-
-    expect run_command("plan none")
-      == CommandResult { exit_code: 2, stderr: "none: no such file or folder\n" }
-    expect run_command("plan").exit_code == 2
-    expect run_command("--help").stdout.contains("usage")
   })
 }
 
