@@ -28,3 +28,25 @@ pub fn small_class(first_day: Str, last_day: Str, rest: Str) -> Text {
 
     """
 }
+
+// Its notes look like the slips that are refused, but aren't. Nobody is free on the third weekend.
+pub const two_offers = """
+  {full_opening("2027-01-11", "2027-02-01")}
+  job: Feed
+    gap: 1 days
+    uses: hamster mix, 10 g
+    uses: sunflower seeds, 5 g # plain, unsalted; from the pet shop
+  job: Top up the bedding
+    gap: 2 days
+    uses: paper bedding, 1 lb 4 oz
+  child: Amara
+  child: Ben
+  host: Priya Patel
+  # Their cat is called Ghost: keep the door shut.
+    free: 2027-01-16 to 2027-01-17
+  host: Tom Okafor
+    free: 2027-01-23 to 2027-01-24
+  # MOVED host: Mei Chen
+  #   free: 2027-01-30 to 2027-01-31
+
+  """

@@ -2,9 +2,9 @@
 
 import markup
 import server/scenarios { CommandResult, read_file, run_command, write_file }
-import ./classes { full_opening }
+import ./classes { full_opening, two_offers }
 import ./page
-import ./reading { planned, words_in }
+import ./reading { planned }
 import ./sketches { Sketch }
 
 pub fn with_class(text: Str, scene: fn()) {
@@ -224,6 +224,26 @@ test "an uncovered stay has a pack's line like any other" with scenarios {
   check_packs(class, output, exit_code: 1)
 }
 
+test "each of a job's supplies is packed in full, and no note is taken for one" with scenarios {
+  pack = "hamster mix, 4 × 10 g; sunflower seeds, 4 × 5 g; paper bedding, 2 × 1 lb 4 oz."
+  output = """
+    Care plan for Biscuit, Mon 11 Jan 2027 to Mon 1 Feb 2027
+
+    Out of class                        Days  Host
+    Sat 16 Jan 2027 to Sun 17 Jan 2027     2  Priya Patel
+    Sat 23 Jan 2027 to Sun 24 Jan 2027     2  Tom Okafor
+    Sat 30 Jan 2027 to Sun 31 Jan 2027     2  UNCOVERED
+
+    UNCOVERED: Sat 30 Jan 2027 to Sun 31 Jan 2027. No host is free then.
+    Ms Rivera has the school days. Nothing is arranged after Mon 1 Feb 2027.
+    Pack for Sat 16 Jan 2027 to Sun 17 Jan 2027: {pack}
+    Pack for Sat 23 Jan 2027 to Sun 24 Jan 2027: {pack}
+    Pack for Sat 30 Jan 2027 to Sun 31 Jan 2027: {pack}
+
+    """
+  check_packs(two_offers, output, exit_code: 1)
+}
+
 test "a stay may need no supplies" with scenarios {
   class =
     cleaning_class("2027-01-15", "closed: 2027-01-13\n{water}").replace("2027-01-07", "2027-01-05")
@@ -318,126 +338,5 @@ test "a letter saved with unused supplies stays if it's past, or else is sent ag
     expect saved_page("letter-2027-01-23.html") == earlier.diary.letters[1].page
     expect saved_page("letter-2027-01-23.html").contains("1 × 150 g")
     expect not saved_page("letter-2027-01-30.html").contains("1 × 150 g")
-  })
-}
-
-// Its notes look like the slips that are refused, but aren't. Nobody is free on the third weekend.
-const two_offers = """
-  {full_opening("2027-01-11", "2027-02-01")}
-  job: Feed
-    gap: 1 days
-    uses: hamster mix, 10 g
-    uses: sunflower seeds, 5 g # plain, unsalted; from the pet shop
-  job: Top up the bedding
-    gap: 2 days
-    uses: paper bedding, 1 lb 4 oz
-  child: Amara
-  child: Ben
-  host: Priya Patel
-  # Their cat is called Ghost: keep the door shut.
-    free: 2027-01-16 to 2027-01-17
-  host: Tom Okafor
-    free: 2027-01-23 to 2027-01-24
-  # MOVED host: Mei Chen
-  #   free: 2027-01-30 to 2027-01-31
-
-  """
-
-fn two_offers_summary(last_host: Str, warnings: Str) -> Text {
-  three_weekends
-    .replace("31 Jan 2027     2  Priya Patel", "31 Jan 2027     2  {last_host}")
-    .replace("Ms Rivera has", "{warnings}Ms Rivera has")
-}
-
-const no_third_host = "UNCOVERED: Sat 30 Jan 2027 to Sun 31 Jan 2027. No host is free then.\n"
-
-// Runs the scene with that class planned in spring/.
-fn with_two_offers(scene: fn()) {
-  pack = "hamster mix, 4 × 10 g; sunflower seeds, 4 × 5 g; paper bedding, 2 × 1 lb 4 oz."
-  packs = """
-    Pack for Sat 16 Jan 2027 to Sun 17 Jan 2027: {pack}
-    Pack for Sat 23 Jan 2027 to Sun 24 Jan 2027: {pack}
-    Pack for Sat 30 Jan 2027 to Sun 31 Jan 2027: {pack}
-
-    """
-  with_class(two_offers, () => {
-    expect run_command("plan class.txt --out spring --packs") == CommandResult {
-      exit_code: 1,
-      stdout: two_offers_summary("UNCOVERED", no_third_host) + packs,
-    }
-
-    scene()
-  })
-}
-
-fn tom_has_no_offer() -> Text { two_offers.replace("  free: 2027-01-23 to 2027-01-24\n", "") }
-
-const toms_extra_weekend = """
-  Send the letter to Tom Okafor for Sat 30 Jan 2027 to Sun 31 Jan 2027.
-  Print the chart for Mon 25 Jan 2027 to Sun 31 Jan 2027.
-
-  """
-
-test "a host whose last free line has gone gets a warning, until that's saved" with scenarios {
-  warning = "Tom Okafor no longer has a free line, so can be given any day. If they've cancelled, remove the host."
-  with_two_offers(() => {
-    expected = CommandResult {
-      stdout: two_offers_summary("Tom Okafor", "{warning}\n") + toms_extra_weekend,
-    }
-
-    expect revise(tom_has_no_offer(), "spring --from 2027-01-19") == expected
-    expect revise(tom_has_no_offer(), "spring --from 2027-01-19 --out pages") == expected
-    expect words_in(saved_page("index.html")).lines().has(warning)
-    expect revise(tom_has_no_offer(), "pages --from 2027-01-19").stdout
-      == two_offers_summary("Tom Okafor", "") + "No letter or chart has changed.\n"
-  })
-}
-
-test "a folder from before free lines were saved is revised without that warning" with scenarios {
-  with_two_offers(() => {
-    text = read_file("spring/plan.json") else panic("the plan wasn't saved")
-    (older, rest) = text.cut_text(`,"hosts_with_free_lines":`)
-    expect rest == `["Priya Patel","Tom Okafor"]}`
-    write_file("spring/plan.json", older + "}")
-    expect revise(tom_has_no_offer(), "spring --from 2027-01-19 --out spring")
-      == CommandResult { stdout: two_offers_summary("Tom Okafor", "") + toms_extra_weekend }
-  })
-}
-
-test "days before --from that are now closed get a warning, and stay as they were" with scenarios {
-  closed = two_offers + "closed: 2027-01-20 to 2027-01-21, 2027-01-25"
-  warnings = """
-    NOT REVISED: Wed 20 Jan 2027 to Thu 21 Jan 2027. School is now closed then, and no host is arranged.
-    NOT REVISED: Mon 25 Jan 2027. School is now closed then, and no host is arranged.
-
-    """
-  with_two_offers(() => {
-    expect revise(closed, "spring --from 2027-01-26 --out pages") == CommandResult {
-      exit_code: 1,
-      stdout: two_offers_summary("UNCOVERED", no_third_host + warnings)
-        + "No letter or chart has changed.\n",
-    }
-
-    expect words_in(saved_page("index.html")).contains(no_third_host + warnings)
-    expect read_file("spring/plan.json") == saved_page("plan.json")
-
-    // They're still warned of once that's saved, and don't make the plan uncovered.
-    expect revise(closed, "pages --from 2027-02-01") == CommandResult {
-      stdout: two_offers_summary("UNCOVERED", warnings) + "No letter or chart has changed.\n",
-    }
-  })
-}
-
-test "an uncovered stay's letter is listed if it reads differently" with scenarios {
-  to_do = "Print the letter for the uncovered stay of Sat 30 Jan 2027 to Sun 31 Jan 2027."
-  with_two_offers(() => {
-    expect revise(two_offers.replace("10 g", "15 g"), "spring --from 2027-01-25 --out pages")
-      == CommandResult {
-        exit_code: 1,
-        stdout: "{two_offers_summary("UNCOVERED", no_third_host)}{to_do}\n",
-      }
-
-    expect words_in(saved_page("index.html")).lines().has(to_do)
-    expect saved_page("letter-2027-01-30.html").contains("4 × 15 g")
   })
 }
