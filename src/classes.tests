@@ -50,3 +50,43 @@ pub const two_offers = """
   #   free: 2027-01-30 to 2027-01-31
 
   """
+
+// Half term, with no offer for the Tuesday or the second weekend.
+pub const patchy_offers = """
+  {full_opening("2027-02-12", "2027-02-22")}
+  closed: 2027-02-15 to 2027-02-19
+  job: Feed
+    gap: 1 days
+    uses: hamster mix, 10 g
+  child: Amara
+  host: Priya Patel
+    free: 2027-02-13 to 2027-02-15
+  host: Tom Okafor
+    free: 2027-02-17 to 2027-02-19
+
+  """
+
+// Just one family offers each weekend.
+pub fn four_weekends(first_day: Str = "2027-01-11", last_day: Str = "2027-02-08") -> Text {
+  """
+    {full_opening(first_day, last_day)}
+    job: Feed
+      gap: 1 days
+      uses: hamster mix, 10 g
+    job: Clean the cage
+      gap: 7 days
+      last done: 2027-01-07
+      big cleaning: yes
+      uses: paper bedding, 12 litres
+    child: Amara
+    child: Ben
+      excused from: Clean the cage
+    host: Priya Patel
+      free: 2027-01-16 to 2027-01-17, 2027-01-30 to 2027-01-31
+    host: Tom Okafor
+      free: 2027-01-23 to 2027-01-24
+    host: Mei Chen
+      free: 2027-02-06 to 2027-02-07
+
+    """
+}

@@ -2,7 +2,7 @@
 
 import server/scenarios { CommandResult, run_command }
 import /src/class_file
-import /src/classes { small_class }
+import /src/classes { patchy_offers, small_class }
 import /src/main { saved_page, with_class }
 
 test "the teacher is warned if a host is away when they're to collect or return" with scenarios {
@@ -129,5 +129,21 @@ test "the rest of a break goes to a family that isn't away the evening before" w
       .contains("Hand over on Wednesday 17 February 2027</b>, in the evening, to Mei Chen.")
     expect saved_page("letter-2027-02-18.html")
       .contains("Collect on Wednesday 17 February 2027</b>, in the evening, from Priya Patel.")
+  })
+}
+
+test "a break with some days on offer is uncovered as a whole" with scenarios {
+  stdout = """
+    Care plan for Biscuit, Fri 12 Feb 2027 to Mon 22 Feb 2027
+
+    Out of class                        Days  Host
+    Sat 13 Feb 2027 to Sun 21 Feb 2027     9  UNCOVERED
+
+    UNCOVERED: Sat 13 Feb 2027 to Sun 21 Feb 2027. No host is free Tue 16 Feb 2027 or Sat 20 Feb 2027 to Sun 21 Feb 2027.
+    Ms Rivera has the school days. Nothing is arranged after Mon 22 Feb 2027.
+
+    """
+  with_class(patchy_offers, () => {
+    expect run_command("plan class.txt") == CommandResult { exit_code: 1, stdout }
   })
 }

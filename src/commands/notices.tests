@@ -2,7 +2,7 @@
 // now closed, and a new letter for an uncovered stay.
 
 import server/scenarios { CommandResult, read_file, run_command, write_file }
-import /src/classes { two_offers }
+import /src/classes { four_weekends, two_offers }
 import /src/main { revise, saved_page, with_class }
 import /src/reading { words_in }
 
@@ -99,5 +99,49 @@ test "an uncovered stay's letter is listed if it reads differently" with scenari
 
     expect words_in(saved_page("index.html")).lines().has(to_do)
     expect saved_page("letter-2027-01-30.html").contains("4 × 15 g")
+  })
+}
+
+test "every kind of warning comes in its place, before what there is to do" with scenarios {
+  changed = four_weekends().cut_text("child:").0 + """
+    closed: 2027-01-20
+    child: Amara
+      excused from: Clean the cage
+    child: Ben
+      excused from: Clean the cage
+    host: Priya Patel
+      free: 2027-01-16 to 2027-01-17, 2027-01-30
+    host: Tom Okafor
+      free: 2027-01-23 to 2027-01-24
+      away: 2027-01-25
+    host: Mei Chen
+      away: 2027-01-30 to 2027-01-31, 2027-02-05
+
+    """
+  stdout = """
+    Care plan for Biscuit, Mon 11 Jan 2027 to Mon 8 Feb 2027
+
+    Out of class                        Days  Host
+    Sat 16 Jan 2027 to Sun 17 Jan 2027     2  Priya Patel
+    Sat 23 Jan 2027 to Sun 24 Jan 2027     2  Tom Okafor
+    Sat 30 Jan 2027 to Sun 31 Jan 2027     2  UNCOVERED
+    Sat 6 Feb 2027 to Sun 7 Feb 2027       2  Mei Chen
+
+    UNCOVERED: Sat 30 Jan 2027 to Sun 31 Jan 2027. No host is free Sun 31 Jan 2027.
+    Tom Okafor is away on Mon 25 Jan 2027, but is asked to return Biscuit to school that day.
+    Mei Chen is away on Fri 5 Feb 2027, but is asked to collect Biscuit from school that day.
+    No child may do "Clean the cage", so it goes to Ms Rivera.
+    NOT REVISED: Wed 20 Jan 2027. School is now closed then, and no host is arranged.
+    Mei Chen no longer has a free line, so can be given any day. If they've cancelled, remove the host.
+    Ms Rivera has the school days. Nothing is arranged after Mon 8 Feb 2027.
+    Withdraw the letter to Priya Patel for Sat 30 Jan 2027 to Sun 31 Jan 2027.
+    Print the letter for the uncovered stay of Sat 30 Jan 2027 to Sun 31 Jan 2027.
+    Print the chart for Mon 25 Jan 2027 to Sun 31 Jan 2027.
+    Print the chart for Mon 1 Feb 2027 to Sun 7 Feb 2027.
+
+    """
+  with_class(four_weekends(), () => {
+    expect run_command("plan class.txt --out spring").exit_code == 0
+    expect revise(changed, "spring --from 2027-01-25") == CommandResult { exit_code: 1, stdout }
   })
 }

@@ -2,7 +2,7 @@
 
 import markup
 import server/scenarios { CommandResult, read_file, run_command, write_file }
-import /src/classes { full_opening, two_offers }
+import /src/classes { full_opening, opening, two_offers }
 import /src/main { revise, saved_page, with_class }
 import /src/page
 import /src/reading { planned }
@@ -175,6 +175,53 @@ test "a plan with no stays has no pack's line" with scenarios {
 
     """
   check_packs(cleaning_class("2027-01-15", bowl), output)
+}
+
+test "with no reserve there are no spares, in a week that starts on Sunday" with scenarios {
+  class = """
+    {opening("2027-01-10", "2027-01-24", reserve: "0 days")}
+    school days: Mon, Tue, Wed, Thu, Sun
+    closed: 2026-01-15
+    job: Feed
+      gap: 1 days
+      uses: hamster mix, 7.5 g
+    job: Give a chew
+      gap: 3 days
+      uses: chew stick, 1
+    job: Clean the cage
+      gap: 7 days
+      last done: 2027-01-09
+      big cleaning: yes
+      uses: paper bedding, 12 litres
+    job: Health check
+      gap: 7 days
+      adults only: yes
+    child: Amara
+      excused from: Clean the cage
+    child: Ben
+      excused from: Give a chew
+      excused from: Clean the cage
+    host: Priya Patel
+    host: Tom Okafor
+
+    """
+  stdout = """
+    Care plan for Biscuit, Sun 10 Jan 2027 to Sun 24 Jan 2027
+
+    Out of class                        Days  Host
+    Fri 15 Jan 2027 to Sat 16 Jan 2027     2  Priya Patel
+    Fri 22 Jan 2027 to Sat 23 Jan 2027     2  Tom Okafor
+
+    No child may do "Clean the cage", so it goes to Ms Rivera.
+    Ms Rivera has the school days. Nothing is arranged after Sun 24 Jan 2027.
+    Pack for Fri 15 Jan 2027 to Sat 16 Jan 2027: hamster mix, 2 × 7.5 g; chew stick, 1 × 1.
+    Pack for Fri 22 Jan 2027 to Sat 23 Jan 2027: hamster mix, 2 × 7.5 g; chew stick, 1 × 1.
+
+    """
+  stderr = "class.txt: line 7: warning: a date here is outside the plan. Check its year\n"
+  with_class(class, () => {
+    expect run_command("plan class.txt --packs") == CommandResult { stdout, stderr }
+  })
 }
 
 const three_weekends = """

@@ -1,10 +1,11 @@
 // How `--out` replaces a folder, and when it leaves one alone.
 
 import server/scenarios {
-  check_all_or_nothing, check_concurrent, read_file, run_command, write_file,
+  CommandResult, check_all_or_nothing, check_concurrent, read_file, run_command, write_file,
 }
 import /src/charts
 import /src/class_file
+import /src/classes { patchy_offers }
 import /src/letters
 import /src/main { with_class }
 import /src/overview
@@ -36,6 +37,22 @@ test "a folder with the teacher's own files is left alone" with scenarios {
     result = run_command("plan class.txt --out spring")
     expect result.exit_code == 3 and result.stderr.contains("isn't part of a plan")
     expect read_file(path) == "mine"
+  })
+}
+
+test "a plan that can't be saved exits with 3 even if it's uncovered, and writes no page"
+    with scenarios {
+  with_class(patchy_offers, () => {
+    write_file("spring/marks.txt", "Amara 9\n")
+    expect run_command("plan class.txt --out spring") == CommandResult {
+      exit_code: 3,
+      stderr: "spring: can't save the plan: it holds \"marks.txt\", which isn't part of a plan. Move that, or name a new folder\n",
+    }
+
+    expect read_file("spring/marks.txt") == "Amara 9\n"
+    for name in ["index.html", "charts.html", "plan.json", "letter-2027-02-13.html"] {
+      expect read_file("spring/{name}") is none
+    }
   })
 }
 
