@@ -59,3 +59,12 @@ test "a new name for the pet leaves the earlier letters and charts alone" {
   expect listed(class, class.replace("Biscuit", "Crumb"), "2027-01-25")
     == "Print the chart for Mon 25 Jan 2027."
 }
+
+test "jobs in another order move their rows, so the later letters and charts are listed" {
+  water = "job: Water\n  gap: 1 day\n"
+  expect listed(class + water, class.replace("job: Feed", "{water}job: Feed")) == """
+    Send the letter to Mr Kim for Sat 23 Jan 2027 to Sun 24 Jan 2027.
+    Print the chart for Mon 18 Jan 2027 to Sun 24 Jan 2027.
+    Print the chart for Mon 25 Jan 2027.
+    """
+}

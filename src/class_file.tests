@@ -73,6 +73,11 @@ test "a child who is listed again with an extra space is refused" {
     == "9: there's already a child called \"Ben  Ito\""
 }
 
+test "a dotless i and its capital, or two kinds of apostrophe, make two names" {
+  (first, second) = each(("Işık", "IŞIK"), ("D'Arcy", "D’Arcy"))
+  expect parse(smallest + "child: {first}\nchild: {second}").children.size == 2
+}
+
 // What pasted text may have where a reader sees one space, and where they see nothing.
 const spaces: List<Text> = [" ", "  ", " \t", "\u{a0}", "\u{2009}", "\u{202f}", " \u{200b} "]
 const invisibles: List<Text> = ["", "\u{ad}", "\u{200b}", "\u{200d}", "\u{2060}", "\u{feff}"]

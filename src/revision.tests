@@ -74,7 +74,7 @@ test "a job that's dropped and brought back goes on from when it was last due" {
   expect due(revised(without, class, "2027-01-19"), "Clean") == [21, 28]
 }
 
-test "capitals, spacing and the order of the lists change nothing" {
+test "capitals, spacing and the order of the lists move no host, job or turn" {
   earlier = planned(class)
   retyped = class
       .replace("child: Ada\n", "")

@@ -93,6 +93,18 @@ test "a new family doesn't take a break that still works" with scenarios {
   })
 }
 
+test "a change made to a page by hand doesn't count, and is lost with --out" with scenarios {
+  with_spring(() => {
+    letter = read_file("spring/letter-2027-01-23.html") else panic("the letter wasn't saved")
+    write_file("spring/letter-2027-01-23.html", letter + "<p>Bring a coat.</p>")
+    expect revise(spring_term, "spring --from 2027-01-19 --out spring") == CommandResult {
+      stdout: spring_summary("Priya Patel", "Tom Okafor") + "No letter or chart has changed.\n",
+    }
+
+    expect read_file("spring/letter-2027-01-23.html") == letter
+  })
+}
+
 test "a cancelled weekend moves no other host, and only --out saves it" with scenarios {
   to_do = """
     Withdraw the letter to Priya Patel for Sat 23 Jan 2027 to Sun 24 Jan 2027.
