@@ -12,8 +12,8 @@ const class = """
   """
 
 fn listed(before: Str, after: Str, from: Str = "2027-01-18") -> Text {
-  earlier = planned(before)
-  lines(between(Saved(earlier).diary, Saved(revised(earlier, after, from)).diary)).join("\n")
+  first = planned(before)
+  lines(between(Saved(first).diary, Saved(revised(first, after, from)).diary)).join("\n")
 }
 
 test "a change that's only to the past is no change" {

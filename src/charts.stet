@@ -33,12 +33,12 @@ fn with_former_jobs(take jobs: List<Label>, saved: [Label]) -> List<Label> {
 // Returns a chart for each week that has a school day. Each is Monday to Sunday, cut short at the
 // plan's ends.
 pub fn list(plan: Plan) -> List<Chart> {
-  claim every chart in plan.earlier.past.charts {
+  claim every chart in plan.carryover.past.charts {
     chart.dates().last >= plan.class.calendar.first or result.has(chart)
   }
 
   start = plan.class.calendar.first
-  saved = plan.earlier.past.charts
+  saved = plan.carryover.past.charts
   var charts = saved.filter(chart => chart.dates().last < start)
   var jobs = plan.class.jobs.map(job => Label { name: job.name, picture: job.picture })
   var days = plan.named_days()

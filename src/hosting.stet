@@ -1,4 +1,5 @@
-// Names the adult who has the hamster on each day. A break is a run of closed days.
+// Names the adult who has the hamster on each day. A break is a run of closed days. A revision
+// "keeps" a break by giving it its saved hosts, which it does if the break "still works".
 
 import ./calendar { Span }
 
@@ -10,7 +11,7 @@ pub type Keeper = teacher | host(Size) | nobody
 
 // What a saved plan says about hosts, when it's revised from day 0. A host who is no longer listed
 // is `nobody` here.
-pub data Earlier {
+pub data SavedHosts {
   past: List<Keeper> = [],            // For the days before day 0.
   keepers: List<Keeper> = [],         // From day 0 to the saved plan's last day.
   clashes: Set<(Size, Int)> = Set(),  // Each host, and a day beside their stay when they were away.
@@ -57,7 +58,7 @@ pub spec fn covers_all_it_can(families: [Family], keepers: [Keeper]) -> Bool {
   }
 }
 
-spec fn can_keep(family: Family, first: Int, last: Int) -> Bool {
+spec fn has_offered_all(family: Family, first: Int, last: Int) -> Bool {
   every day in first..last + 1 { has_offered(family, day) }
 }
 
@@ -66,10 +67,10 @@ spec fn days_away_beside(family: Family, first: Int, last: Int) -> Int {
     + (if any span in family.away { span.first <= last + 1 <= span.last } { 1 } else { 0 })
 }
 
-// No family that could keep the hamster for these days is away on fewer of the two beside them.
+// No family that offered all of these days is away on fewer of the two beside them.
 pub spec fn has_fewest_clashes(families: [Family], host: Int, first: Int, last: Int) -> Bool {
   0 <= host < families.size and every other in families {
-    if can_keep(other, first, last) {
+    if has_offered_all(other, first, last) {
       days_away_beside(families[host], first, last) <= days_away_beside(other, first, last)
     }
   }
@@ -101,23 +102,23 @@ pub spec fn is_break(is_open: [Bool], first: Int, last: Int) -> Bool {
     and every day in first..last + 1 { not is_open[day] }
 }
 
-spec fn has_new_clash(families: [Family], earlier: Earlier, host: Size, day: Int) -> Bool {
+spec fn has_new_clash(families: [Family], saved: SavedHosts, host: Size, day: Int) -> Bool {
   host < families.size
     and (any span in families[host].away { span.first <= day <= span.last })
-    and every known in earlier.clashes { known.0 != host or known.1 != day }
+    and every known in saved.clashes { known.0 != host or known.1 != day }
 }
 
 // The saved plan had a break on just these days, and each day's host can still have it.
-pub spec fn still_works(families: [Family], earlier: Earlier, first: Int, last: Int) -> Bool {
-  0 < first <= last < earlier.keepers.size - 1
-    and earlier.keepers[first - 1] is :teacher
-    and earlier.keepers[last + 1] is :teacher
+pub spec fn still_works(families: [Family], saved: SavedHosts, first: Int, last: Int) -> Bool {
+  0 < first <= last < saved.keepers.size - 1
+    and saved.keepers[first - 1] is :teacher
+    and saved.keepers[last + 1] is :teacher
     and every day in first..last + 1 {
-      earlier.keepers[day] is :host(host)
+      saved.keepers[day] is :host(host)
         and host < families.size
         and has_offered(families[host], day)
-        and not has_new_clash(families, earlier, host, day - 1)
-        and not has_new_clash(families, earlier, host, day + 1)
+        and not has_new_clash(families, saved, host, day - 1)
+        and not has_new_clash(families, saved, host, day + 1)
     }
 }
 
@@ -125,23 +126,23 @@ pub spec fn still_works(families: [Family], earlier: Earlier, first: Int, last: 
 pub spec fn keeps_what_works(
   families: [Family],
   is_open: [Bool],
-  earlier: Earlier,
+  saved: SavedHosts,
   keepers: [Keeper],
 ) -> Bool {
   every first in 0..keepers.size {
     every last in first..keepers.size {
-      if is_break(is_open, first, last) and still_works(families, earlier, first, last) {
-        every day in first..last + 1 { keepers[day] == earlier.keepers[day] }
+      if is_break(is_open, first, last) and still_works(families, saved, first, last) {
+        every day in first..last + 1 { keepers[day] == saved.keepers[day] }
       }
     }
   }
 }
 
 // The day is in a break that still works.
-pub spec fn is_kept(families: [Family], is_open: [Bool], earlier: Earlier, day: Int) -> Bool {
+pub spec fn is_kept(families: [Family], is_open: [Bool], saved: SavedHosts, day: Int) -> Bool {
   any first in 0..day + 1 {
     any last in day..is_open.size {
-      is_break(is_open, first, last) and still_works(families, earlier, first, last)
+      is_break(is_open, first, last) and still_works(families, saved, first, last)
     }
   }
 }
@@ -149,14 +150,13 @@ pub spec fn is_kept(families: [Family], is_open: [Bool], earlier: Earlier, day: 
 pub spec fn avoids_clashes_unless_kept(
   families: [Family],
   is_open: [Bool],
-  earlier: Earlier,
+  saved: SavedHosts,
   keepers: [Keeper],
 ) -> Bool {
   every first in 0..keepers.size {
     every last in first..keepers.size {
       if is_run(keepers, first, last) and keepers[first] is :host(host) {
-        has_fewest_clashes(families, host, first, last)
-          or is_kept(families, is_open, earlier, first)
+        has_fewest_clashes(families, host, first, last) or is_kept(families, is_open, saved, first)
       }
     }
   }
@@ -187,10 +187,10 @@ pub fn days_without_offer(families: [Family], days: Span) -> List<Int> {
   found
 }
 
-// Returns the last of `days` up to which the family could keep the hamster, from the first one on.
+// Returns the last of `days` up to which the family could have the hamster, from the first one on.
 fn Family.reach(self, days: Span) -> Int {
   require 0 <= days.first and days.last < Size.largest()
-  claim days.first - 1 <= result <= days.last and can_keep(self, days.first, result)
+  claim days.first - 1 <= result <= days.last and has_offered_all(self, days.first, result)
   claim result == days.last or not has_offered(self, result + 1)
 
   for day in days.first..days.last + 1 {
@@ -200,7 +200,7 @@ fn Family.reach(self, days: Span) -> Int {
   days.last
 }
 
-// The lowest rank goes first. That's the family that can keep the hamster longest, so that it moves
+// The lowest rank goes first. That's the family that can have the hamster longest, so that it moves
 // as seldom as it can, and then the one that's away on fewer of the two days beside that stay.
 fn Family.rank(self, days: Span) -> (Int, Int) {
   require 0 <= days.first and days.last < Size.largest()
@@ -210,7 +210,7 @@ fn Family.rank(self, days: Span) -> (Int, Int) {
   (-last, [days.first - 1, last + 1].count(day => @is_away(day)))
 }
 
-fn Earlier.can_keep_day(self, families: [Family], day: Size) -> Bool {
+fn SavedHosts.day_still_works(self, families: [Family], day: Size) -> Bool {
   require day < @keepers.size
 
   @keepers[day] is :host(host)
@@ -221,19 +221,19 @@ fn Earlier.can_keep_day(self, families: [Family], day: Size) -> Bool {
     )
 }
 
-fn Earlier.can_keep_break(self, families: [Family], days: Span) -> Bool {
+fn SavedHosts.break_still_works(self, families: [Family], days: Span) -> Bool {
   claim result == still_works(families, self, days.first, days.last)
 
   if days.first <= 0 or days.last >= @keepers.size - 1 { return false }
   for day in days.first..days.last + 1 {
-    if not @can_keep_day(families, day) { return false }
+    if not @day_still_works(families, day) { return false }
   }
 
   @keepers[days.first - 1] is :teacher and @keepers[days.last + 1] is :teacher
 }
 
 // Returns how many of the days from `first` to `last` the host had in the saved plan.
-fn Earlier.days_had(self, host: Size, first: Size, last: Int) -> Int {
+fn SavedHosts.days_had(self, host: Size, first: Size, last: Int) -> Int {
   if first >= @keepers.size or last < first { return 0 }
   @keepers[first..min(last, @keepers.size - 1) + 1].count(keeper => keeper == :host(host))
 }
@@ -244,7 +244,7 @@ type Share { offered: Int, settled: Size, hosted: Int = 0 }
 
 // Chooses a family by its rank. Ties go to the one that had more of the stay's days in the saved
 // plan, then the one that has hosted least, and then the one with the fewest other chances.
-fn next_host(families: [Family], earlier: Earlier, shares: [Share], days: Span) -> Size {
+fn next_host(families: [Family], saved: SavedHosts, shares: [Share], days: Span) -> Size {
   require shares.size == families.size
   require 0 <= days.first and days.last < Size.largest()
   proved require has_an_offer(families, days.first)
@@ -265,7 +265,7 @@ fn next_host(families: [Family], earlier: Earlier, shares: [Share], days: Span) 
   best = free.min_by(at => {
     rank = families[at].rank(days)
     share = shares[at]
-    (rank, -earlier.days_had(at, days.first, -rank.0), share.settled + share.hosted, share.offered)
+    (rank, -saved.days_had(at, days.first, -rank.0), share.settled + share.hosted, share.offered)
   })
 
   best else panic("a break is only covered if a family is free on each of its days")
@@ -274,7 +274,7 @@ fn next_host(families: [Family], earlier: Earlier, shares: [Share], days: Span) 
 // Returns a keeper for each day of a break.
 fn cover_break(
   families: [Family],
-  earlier: Earlier,
+  saved: SavedHosts,
   edit shares: List<Share>,
   days: Span,
 ) -> List<Keeper> {
@@ -309,7 +309,7 @@ fn cover_break(
     }
 
     rest = Span { first: days.first + keepers.size, last: days.last }
-    host = next_host(families, earlier, shares, rest)
+    host = next_host(families, saved, shares, rest)
     length = families[host].reach(rest) - rest.first + 1
     keepers.grow_by(length, :host(host))
     shares[host].hosted += length
@@ -343,28 +343,32 @@ fn Family.closed_days_offered(self, past: [Keeper], is_open: [Bool]) -> Int {
 }
 
 // Returns the keeper of each day that's in the past or in a break that still works.
-fn Earlier.settled(self, families: [Family], is_open: [Bool]) -> List<Keeper> {
+fn SavedHosts.settled(self, families: [Family], is_open: [Bool]) -> List<Keeper> {
   var settled = @past
   for day in 1..is_open.size {
     if is_open[day] or not is_open[day - 1] { continue }
     days = break_starting(is_open, day)
-    if @can_keep_break(families, days) { settled.extend(@keepers[days.first..days.last + 1]) }
+    if @break_still_works(families, days) { settled.extend(@keepers[days.first..days.last + 1]) }
   }
 
   settled
 }
 
-pub fn arrange(families: [Family], is_open: [Bool], earlier: Earlier = Earlier {}) -> List<Keeper> {
+pub fn arrange(
+  families: [Family],
+  is_open: [Bool],
+  saved: SavedHosts = SavedHosts {},
+) -> List<Keeper> {
   proved require is_open.size > 0 and is_open[0] and is_open[is_open.size - 1]
   claim is_arranged(families, is_open, result)
   claim strands_no_host(result)
   claim covers_all_it_can(families, result)
-  claim avoids_clashes_unless_kept(families, is_open, earlier, result)
-  claim keeps_what_works(families, is_open, earlier, result)
+  claim avoids_clashes_unless_kept(families, is_open, saved, result)
+  claim keeps_what_works(families, is_open, saved, result)
 
-  settled = earlier.settled(families, is_open)
+  settled = saved.settled(families, is_open)
   var shares = List.filled_by(families.size, at => Share {
-    offered: families[at].closed_days_offered(earlier.past, is_open),
+    offered: families[at].closed_days_offered(saved.past, is_open),
     settled: settled.count(keeper => keeper == :host(at)),
   })
 
@@ -382,10 +386,10 @@ pub fn arrange(families: [Family], is_open: [Bool], earlier: Earlier = Earlier {
     }
 
     days = break_starting(is_open, day)
-    if earlier.can_keep_break(families, days) {
-      keepers.extend(earlier.keepers[days.first..days.last + 1])
+    if saved.break_still_works(families, days) {
+      keepers.extend(saved.keepers[days.first..days.last + 1])
     } else {
-      keepers.append(cover_break(families, earlier, edit shares, days))
+      keepers.append(cover_break(families, saved, edit shares, days))
     }
   }
 

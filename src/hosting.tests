@@ -1,7 +1,7 @@
 // A school day is drawn as S and a closed day as a dot. In the answer, a closed day has its host's
 // initial, or a question mark if it's uncovered.
-fn arranged(families: [Family], days: Str, earlier: Earlier = Earlier {}) -> Text {
-  arrange(families, days.bytes.map(day => day == 'S'), earlier)
+fn arranged(families: [Family], days: Str, saved: SavedHosts = SavedHosts {}) -> Text {
+  arrange(families, days.bytes.map(day => day == 'S'), saved)
     .map(keeper => match keeper {
       :teacher => "S"
       :host(host) => families[host].name
@@ -59,18 +59,18 @@ test "being away wins over being free" {
 }
 
 // Reads a saved plan that's drawn as an answer is. The day after the bar is day 0.
-fn saved(families: [Family], drawing: Str) -> Earlier {
+fn saved_as(families: [Family], drawing: Str) -> SavedHosts {
   keepers: List<Keeper> = drawing.replace("|", "").bytes.map(day => {
     host = families.find_where(family => family.name[0] == day)
     if day == 'S' { Keeper.teacher } else { host.map(at => Keeper.host(at)) else Keeper.nobody }
   })
 
   start = drawing.find('|') else 0
-  Earlier { past: keepers[..start], keepers: keepers[start..] }
+  SavedHosts { past: keepers[..start], keepers: keepers[start..] }
 }
 
 fn revised(families: [Family], days: Str, drawing: Str) -> Text {
-  arranged(families, days, saved(families, drawing))
+  arranged(families, days, saved_as(families, drawing))
 }
 
 const a = Family { name: "a" }
@@ -95,11 +95,11 @@ test "a break is arranged again if it's longer or shorter" {
 
 test "a clash only moves a host if it's on a new day" {
   families = [a, away("b", 0, 0)]
-  earlier = saved(families, "SbbS")
-  expect arranged(families, "S..S", earlier) == "SaaS"
-  expect arranged(families, "S..S", Earlier { ..earlier, clashes: Set.of([(Size(1), 0)]) })
+  saved = saved_as(families, "SbbS")
+  expect arranged(families, "S..S", saved) == "SaaS"
+  expect arranged(families, "S..S", SavedHosts { ..saved, clashes: Set.of([(Size(1), 0)]) })
     == "SbbS"
-  expect arranged(families, "S..S", Earlier { ..earlier, clashes: Set.of([(Size(1), 3)]) })
+  expect arranged(families, "S..S", SavedHosts { ..saved, clashes: Set.of([(Size(1), 3)]) })
     == "SaaS"
 }
 

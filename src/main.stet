@@ -94,11 +94,11 @@ fn read_saved(source: cli.File) -> Saved {
   }
 }
 
-fn read_revision(file: cli.File, earlier: Saved, from: Date) -> Plan {
+fn read_revision(file: cli.File, before: Saved, from: Date) -> Plan {
   class = read_class(file)
-  revision.revise(class, earlier, from) catch refusal {
+  revision.revise(class, before, from) catch refusal {
     message = match refusal {
-      :first_day_changed => "{file}: the first day has changed. The saved plan's is {short_form(earlier.diary.days[0].date)}"
+      :first_day_changed => "{file}: the first day has changed. The saved plan's is {short_form(before.diary.days[0].date)}"
       :no_school_in_class_file => "--from: {short_form(from)} isn't a school day in {file}"
       :no_school_in_saved_plan => "--from: {short_form(from)} isn't a school day in the saved plan"
     }
@@ -109,15 +109,15 @@ fn read_revision(file: cli.File, earlier: Saved, from: Date) -> Plan {
 
 fn documents(made: Plan, to_do: [Text]) -> List<Document> {
   // Each stay's letter is saved under the date on which the stay starts.
-  claim result.size == 3 + made.earlier.past.letters.size + made.stays.size
+  claim result.size == 3 + made.carryover.past.letters.size + made.stays.size
   claim every at, stay in made.stays {
-    page = result[3 + made.earlier.past.letters.size + at]
+    page = result[3 + made.carryover.past.letters.size + at]
     page.name == folder.letter_name(made.class.calendar.date(stay.days.first))
       and page.contents == letters.render(made, stay).text()
   }
 
-  // An earlier letter is saved again word for word.
-  claim every at, letter in made.earlier.past.letters {
+  // A past letter is saved again word for word.
+  claim every at, letter in made.carryover.past.letters {
     result[3 + at].name == folder.letter_name(letter.dates.first)
       and result[3 + at].contents == letter.page
   }
@@ -145,8 +145,8 @@ fn documents(made: Plan, to_do: [Text]) -> List<Document> {
 // Another run changed the saved plan while this one was revising it.
 data Overtaken {}
 
-fn still_holds(source: cli.File, earlier: Saved) -> Bool {
-  (read_saved(source) == earlier) catch _ { false }
+fn still_holds(source: cli.File, before: Saved) -> Bool {
+  (read_saved(source) == before) catch _ { false }
 }
 
 fn write_pages(made: Plan, to_do: [Text], out: cli.File, is_current: fn() -> Bool) {
@@ -208,11 +208,11 @@ fn run(command: Command) -> Outcome {
       if made.is_covered() { :done } else { :uncovered }
     }
     :revise(file, source, options) => {
-      earlier = read_saved(source)
-      made = read_revision(file, earlier, options.from)
-      to_do = changes.lines(changes.between(earlier.diary, Saved(made).diary))
+      before = read_saved(source)
+      made = read_revision(file, before, options.from)
+      to_do = changes.lines(changes.between(before.diary, Saved(made).diary))
       if options.out is some(out) {
-        write_pages(made, to_do, out, () => still_holds(source, earlier))
+        write_pages(made, to_do, out, () => still_holds(source, before))
       }
 
       print(summary.text(made) + to_do.join("\n") + "\n")

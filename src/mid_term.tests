@@ -276,8 +276,8 @@ fn check_warnings(saved_from: Sketch, sketch: Sketch, before: Term, after: Term,
 
   for at, host in sketch.hosts {
     if host.free.is_empty()
-        and saved_from.hosts.get(at) is some(earlier)
-        and earlier.free.size > 0 {
+        and saved_from.hosts.get(at) is some(as_saved)
+        and as_saved.free.size > 0 {
       expected.push(
         "Host{at} no longer has a free line, so can be given any day. If they've cancelled, remove the host."
       )

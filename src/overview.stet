@@ -41,7 +41,7 @@ fn tally(plan: Plan) -> Tally {
     ),
   }
 
-  for day in plan.earlier.past.days {
+  for day in plan.carryover.past.days {
     for task in day.tasks {
       if task.child is some(child) { found.add(child, task.job) }
     }

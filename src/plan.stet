@@ -11,10 +11,10 @@ import ./stays { Stay }
 import ./turns { Chore, Turn }
 
 // What a revised plan takes from the saved one. Its day 0 is the date that it's revised from.
-pub data Earlier {
+pub data Carryover {
   past: Diary = Diary { days: [], letters: [], charts: [] },
-  hosts: hosting.Earlier = hosting.Earlier {},
-  turns: turns.Earlier = turns.Earlier {},
+  hosts: hosting.SavedHosts = hosting.SavedHosts {},
+  turns: turns.SavedTurns = turns.SavedTurns {},
   same_children_since: Date? = none,  // It's none if they or their excuses are new on day 0.
   now_closed: List<Size> = [],  // The places in `past.days` of school days that are now closed.
   lost_free_lines: List<Text> = [],  // The hosts who had a `free` line, and now have none.
@@ -22,7 +22,7 @@ pub data Earlier {
 
 pub type Plan {
   pub readonly class: Classroom,
-  pub readonly earlier: Earlier,
+  pub readonly carryover: Carryover,
   pub readonly is_due: List<List<Bool>>,  // By job, and then by day.
   pub readonly turns: List<Turn>,
   pub readonly keepers: List<Keeper>,  // By day.
@@ -30,8 +30,8 @@ pub type Plan {
 }
   claim is_scheduled(@class.jobs, @class.calendar.is_open, @is_due)
   claim turns.respects_excuses(@class.children, @turns)
-  claim turns.is_as_saved(@earlier.turns, @turns)
-    or turns.is_fair(@class.children, @earlier.turns.past, @turns)
+  claim turns.is_as_saved(@carryover.turns, @turns)
+    or turns.is_fair(@class.children, @carryover.turns.past, @turns)
   claim every turn in @turns {
     is_for_a_child(@class.jobs, @class.calendar.is_open, @is_due, turn.chore.day, turn.chore.job)
   }
@@ -55,11 +55,13 @@ pub type Plan {
     if stay.host is some(host) {
       hosting.has_fewest_clashes(@class.families, host, stay.days.first, stay.days.last)
         or hosting.is_kept(
-          @class.families, @class.calendar.is_open, @earlier.hosts, stay.days.first,
+          @class.families, @class.calendar.is_open, @carryover.hosts, stay.days.first,
         )
     }
   }
-  claim hosting.keeps_what_works(@class.families, @class.calendar.is_open, @earlier.hosts, @keepers)
+  claim hosting.keeps_what_works(
+    @class.families, @class.calendar.is_open, @carryover.hosts, @keepers,
+  )
 
 spec fn is_scheduled(jobs: [Job], is_open: [Bool], is_due: [List<Bool>]) -> Bool {
   is_due.size == jobs.size and every at, job in jobs {
@@ -173,11 +175,11 @@ pub fn Plan.new(take class: Classroom) -> Plan {
     }
   }
 
-  Plan.resume(class, Earlier {})
+  Plan.resume(class, Carryover {})
 }
 
-pub fn Plan.resume(take class: Classroom, take earlier: Earlier) -> Plan {
-  claim identical(result.class, old class) and identical(result.earlier, old earlier)
+pub fn Plan.resume(take class: Classroom, take carryover: Carryover) -> Plan {
+  claim identical(result.class, old class) and identical(result.carryover, old carryover)
   claim never panics
   claim terminates
 
@@ -185,10 +187,10 @@ pub fn Plan.resume(take class: Classroom, take earlier: Earlier) -> Plan {
   var is_due = List<List<Bool>>()
   for job in class.jobs { is_due.push(schedule.place(job.rhythm, is_open)) }
 
-  shared_out = turns.share(class.children, chores_for_children(class, is_due), earlier.turns)
-  keepers = hosting.arrange(class.families, is_open, earlier.hosts)
+  shared_out = turns.share(class.children, chores_for_children(class, is_due), carryover.turns)
+  keepers = hosting.arrange(class.families, is_open, carryover.hosts)
   grouped = stays.group(keepers)
-  Plan { class, earlier, is_due, turns: shared_out, keepers, stays: grouped }
+  Plan { class, carryover, is_due, turns: shared_out, keepers, stays: grouped }
 }
 
 // Returns the child to name on the charts for each chore. The teacher does those that are left out.

@@ -10,9 +10,9 @@ import ./saved { Saved }
 
 pub fn planned(text: Str) -> Plan { Plan(class_file.read(outline.read(text))) }
 
-pub fn revised(earlier: Plan, text: Str, from: Str) -> Plan {
+pub fn revised(before: Plan, text: Str, from: Str) -> Plan {
   date = Date.parse(from) else panic("{from} isn't a date")
-  revision.revise(class_file.read(outline.read(text)), Saved(earlier), date)
+  revision.revise(class_file.read(outline.read(text)), Saved(before), date)
 }
 
 // Returns the words of a page, with a line for each row or paragraph and a bar after each cell.

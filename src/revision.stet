@@ -7,7 +7,7 @@ import ./classroom { Classroom, Job }
 import ./diary { Day, Diary }
 import ./hosting { Family, Keeper }
 import ./names { as_seen, places }
-import ./plan { Earlier, Plan }
+import ./plan { Carryover, Plan }
 import ./saved { Roster, Saved }
 import ./schedule { Rhythm }
 import ./turns { Chore, Turn }
@@ -70,7 +70,7 @@ fn keeper_on(day: Day, hosts: Map<Text, Size>) -> Keeper {
   }
 }
 
-fn earlier_hosts(class: Classroom, diary: Diary, start: Size) -> hosting.Earlier {
+fn saved_hosts(class: Classroom, diary: Diary, start: Size) -> hosting.SavedHosts {
   require start < diary.days.size
 
   hosts = places(class.families.map(family => family.name))
@@ -84,7 +84,7 @@ fn earlier_hosts(class: Classroom, diary: Diary, start: Size) -> hosting.Earlier
   }
 
   keepers = diary.days.map(day => keeper_on(day, hosts))
-  hosting.Earlier { past: keepers[..start], keepers: keepers[start..], clashes }
+  hosting.SavedHosts { past: keepers[..start], keepers: keepers[start..], clashes }
 }
 
 // Whether the class has the roster's children, with the same excuses from the jobs that both have.
@@ -117,7 +117,7 @@ fn turns_on(class: Classroom, days: [Day], start: Size) -> List<Turn> {
   found
 }
 
-fn earlier_turns(class: Classroom, days: [Day], start: Size, may_keep: Bool) -> turns.Earlier {
+fn saved_turns(class: Classroom, days: [Day], start: Size, may_keep: Bool) -> turns.SavedTurns {
   var past = List<Turn>(), helpers = Map<Chore, Size>()
   for turn in turns_on(class, days, start) {
     if turn.chore.day < 0 {
@@ -127,7 +127,7 @@ fn earlier_turns(class: Classroom, days: [Day], start: Size, may_keep: Bool) -> 
     }
   }
 
-  turns.Earlier { past, helpers: if may_keep { helpers } else { none } }
+  turns.SavedTurns { past, helpers: if may_keep { helpers } else { none } }
 }
 
 fn now_closed(class: Classroom, past: [Day]) -> List<Size> {
@@ -162,10 +162,10 @@ pub fn revise(class: Classroom, saved: Saved, from: Date) -> Plan {
 
   // The past comes from the saved plan alone, and only the days from the date are planned.
   claim if succeeds {
-    result.earlier.past.days == saved.diary.days.filter(day => day.date < from)
-      and result.earlier.past.letters
+    result.carryover.past.days == saved.diary.days.filter(day => day.date < from)
+      and result.carryover.past.letters
         == saved.diary.letters.filter(letter => letter.dates.first < from)
-      and result.earlier.past.charts
+      and result.carryover.past.charts
         == saved.diary.charts.filter(chart => chart.dates().first < from)
       and result.class.calendar.first == from
       and result.class.calendar.is_open == class.calendar.is_open[offset..]
@@ -196,8 +196,8 @@ pub fn revise(class: Classroom, saved: Saved, from: Date) -> Plan {
 
   // Each past day that's left to the teacher although school is now closed is noted, and no other.
   claim if succeeds {
-    result.earlier.now_closed.all(day => day < offset) and every day in 0..offset {
-      result.earlier.now_closed.has(day)
+    result.carryover.now_closed.all(day => day < offset) and every day in 0..offset {
+      result.carryover.now_closed.has(day)
         == (saved.diary.days[day].adult is :teacher(_) and not class.calendar.is_open[day])
     }
   }
@@ -211,10 +211,10 @@ pub fn revise(class: Classroom, saved: Saved, from: Date) -> Plan {
 
   // Before `since`, the saved turns were shared among other children than the roster's.
   may_keep_turns = saved.roster.since <= from and has_same_children(class, saved.roster)
-  Plan.resume(rest_of_term(class, days[..start]), Earlier {
+  Plan.resume(rest_of_term(class, days[..start]), Carryover {
     past: saved.diary.before(from),
-    hosts: earlier_hosts(class, saved.diary, start),
-    turns: earlier_turns(class, days, start, may_keep_turns),
+    hosts: saved_hosts(class, saved.diary, start),
+    turns: saved_turns(class, days, start, may_keep_turns),
     same_children_since: if may_keep_turns { saved.roster.since } else { none },
     now_closed: now_closed(class, days[..start]),
     lost_free_lines: lost_free_lines(class, saved),

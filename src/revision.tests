@@ -39,21 +39,21 @@ fn feeders(plan: Plan) -> Text {
 }
 
 test "revising is refused for another first day, or a date without school in both plans" {
-  earlier = planned(class + "closed: 2027-01-20")
+  before = planned(class + "closed: 2027-01-20")
   expect revised(
-    earlier,
+    before,
     class.replace("day: 2027-01-11", "day: 2027-01-08"),
     "2027-01-19",
   ) fails :first_day_changed
-  expect revised(earlier, class + "closed: 2027-01-19", "2027-01-19") fails :no_school_in_class_file
+  expect revised(before, class + "closed: 2027-01-19", "2027-01-19") fails :no_school_in_class_file
   expect revised(
-    earlier,
+    before,
     class,
     each("2027-01-08", "2027-01-16", "2027-02-02"),
   ) fails :no_school_in_class_file
 
   longer = class.replace("2027-02-01", "2027-02-02")
-  expect revised(earlier, longer, each("2027-01-20", "2027-02-02")) fails :no_school_in_saved_plan
+  expect revised(before, longer, each("2027-01-20", "2027-02-02")) fails :no_school_in_saved_plan
 }
 
 test "a job goes on from when it was last due, and is due at once if it's late" {
@@ -75,17 +75,17 @@ test "a job that's dropped and brought back goes on from when it was last due" {
 }
 
 test "capitals, spacing and the order of the lists move no host, job or turn" {
-  earlier = planned(class)
+  before = planned(class)
   retyped = class
       .replace("child: Ada\n", "")
       .replace("host: Mr Kim\n", "")
       .replace("job: Clean", "job: CLEAN")
     + "child: ADA\nhost: mr   kim"
-  plan = revised(earlier, retyped, "2027-01-12")
+  plan = revised(before, retyped, "2027-01-12")
   expect hosts(plan) == ["mr   kim", "Ms Lee", "mr   kim"]
   expect due(plan, "CLEAN") == [14, 21, 28]
-  expect feeders(plan) == feeders(earlier)[1..]
-  expect plan.earlier.turns.helpers is not none
+  expect feeders(plan) == feeders(before)[1..]
+  expect plan.carryover.turns.helpers is not none
 }
 
 test "a clash that the teacher was warned of isn't new, but one that arose in the past is" {
@@ -105,7 +105,7 @@ test "turns are only kept if the children and their excuses are unchanged" {
     (class.replace("child: Cy", "child: Cy\n excused from: Clean"), false),
     (class + "job: Weigh\n gap: 1 day\n adults only: yes", true),
   )
-  expect (revised(planned(class), changed, "2027-01-19").earlier.turns.helpers is not none)
+  expect (revised(planned(class), changed, "2027-01-19").carryover.turns.helpers is not none)
     == may_keep
 }
 
@@ -113,7 +113,7 @@ test "a new job for adults doesn't change the excuses of a child who does no job
   excused = class + "child: Di\n excused from: all jobs\n"
   plan =
     revised(planned(excused), excused + "job: Weigh\n gap: 1 day\n adults only: yes", "2027-01-19")
-  expect plan.earlier.turns.helpers is not none
+  expect plan.carryover.turns.helpers is not none
 }
 
 test "a child who joined late gets turns if the plan is revised again from an earlier date" {
@@ -124,11 +124,11 @@ test "a child who joined late gets turns if the plan is revised again from an ea
 
 test "hosts who have lost their free lines are found by name, in the class file's order" {
   (start, _) = class.cut_text("host:")
-  earlier = planned(
+  before = planned(
     start
       + "host: Mr Kim\n free: 2026-01-16\nhost: Ms Lee\n free: 2027-01-16\nhost: Gone\n free: 2027-01-16\nhost: Same"
   )
   retyped = start
     + "host: New\nhost: MS  LEE\n away: 2027-01-23\nhost: Same\nhost: Mr Kim\n# free: 2026-01-16"
-  expect revised(earlier, retyped, "2027-01-19").earlier.lost_free_lines == ["MS  LEE", "Mr Kim"]
+  expect revised(before, retyped, "2027-01-19").carryover.lost_free_lines == ["MS  LEE", "Mr Kim"]
 }

@@ -55,22 +55,26 @@ fn roster_of(plan: Plan) -> Roster {
     excused_from: child.excused_from.map(job => jobs[job]),
   })
 
-  Roster { since: plan.earlier.same_children_since else plan.class.calendar.first, jobs, children }
+  Roster {
+    since: plan.carryover.same_children_since else plan.class.calendar.first,
+    jobs,
+    children,
+  }
 }
 
 pub fn Saved.new(plan: Plan) -> Saved {
   // The past is saved as it came, and each stay's letter follows it.
-  claim result.diary.days.size == plan.earlier.past.days.size + plan.class.calendar.is_open.size
-  claim every at, day in plan.earlier.past.days { result.diary.days[at] == day }
-  claim result.diary.letters.size == plan.earlier.past.letters.size + plan.stays.size
-  claim every at, letter in plan.earlier.past.letters { result.diary.letters[at] == letter }
+  claim result.diary.days.size == plan.carryover.past.days.size + plan.class.calendar.is_open.size
+  claim every at, day in plan.carryover.past.days { result.diary.days[at] == day }
+  claim result.diary.letters.size == plan.carryover.past.letters.size + plan.stays.size
+  claim every at, letter in plan.carryover.past.letters { result.diary.letters[at] == letter }
   claim every at, stay in plan.stays {
-    letter = result.diary.letters[plan.earlier.past.letters.size + at]
+    letter = result.diary.letters[plan.carryover.past.letters.size + at]
     letter.dates.first == plan.class.calendar.date(stay.days.first)
       and letter.page == letters.render(plan, stay).text()
   }
 
-  past = plan.earlier.past
+  past = plan.carryover.past
   var post = past.letters
   for stay in plan.stays { post.push(letter_for(plan, stay)) }
 

@@ -6,7 +6,7 @@ import ./hosting { Keeper }
 // A run of closed days with one host, or a whole uncovered break if `host` is none.
 pub data Stay { days: Span, host: Size? }
 
-spec fn is_kept_by(keeper: Keeper, host: Size?) -> Bool {
+spec fn is_hosted_by(keeper: Keeper, host: Size?) -> Bool {
   match keeper {
     :teacher => false
     :host(at) => host == at
@@ -18,10 +18,10 @@ spec fn is_kept_by(keeper: Keeper, host: Size?) -> Bool {
 pub spec fn is_whole(stay: Stay, keepers: [Keeper]) -> Bool {
   0 <= stay.days.first
     and stay.days.last < keepers.size
-    and every day in stay.days.first..stay.days.last + 1 { is_kept_by(keepers[day], stay.host) }
-    and (stay.days.first == 0 or not is_kept_by(keepers[stay.days.first - 1], stay.host))
+    and every day in stay.days.first..stay.days.last + 1 { is_hosted_by(keepers[day], stay.host) }
+    and (stay.days.first == 0 or not is_hosted_by(keepers[stay.days.first - 1], stay.host))
     and (stay.days.last + 1 == keepers.size
-      or not is_kept_by(keepers[stay.days.last + 1], stay.host))
+      or not is_hosted_by(keepers[stay.days.last + 1], stay.host))
 }
 
 pub spec fn is_in_a_stay(stays: [Stay], day: Int) -> Bool {

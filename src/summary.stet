@@ -12,7 +12,7 @@ import ./stays { Stay }
 
 pub fn title(plan: Plan) -> Text {
   calendar = plan.class.calendar
-  first = plan.earlier.past.days.first()?.date else calendar.first
+  first = plan.carryover.past.days.first()?.date else calendar.first
   "Care plan for {plan.class.pet}, {Dates { first, last: calendar.date(calendar.size() - 1) }.describe()}"
 }
 
@@ -23,7 +23,7 @@ pub fn Row.host_name(self) -> Str { @host else "UNCOVERED" }
 
 // Returns a row for each stay, including those in the past.
 pub fn rows(plan: Plan) -> List<Row> {
-  plan.earlier.past.letters.map(letter => Row { dates: letter.dates, host: letter.host })
+  plan.carryover.past.letters.map(letter => Row { dates: letter.dates, host: letter.host })
     + plan.stays.map(stay => Row { dates: plan.dates(stay), host: plan.host_name(stay) })
 }
 
@@ -63,7 +63,7 @@ fn away_warning(plan: Plan, family: Family, day: Int, errand: Str) -> Text {
 
 // A stay that's in the past may still end with a trip on the day that the plan is revised from.
 fn return_warning(plan: Plan) -> Text? {
-  eve = try plan.earlier.past.days.last()
+  eve = try plan.carryover.past.days.last()
   :host(name) = eve.adult else return none
   family = try plan.class.families.first_where(family => as_seen(family.name) == as_seen(name))
   if not family.is_away(0) { return none }
@@ -103,7 +103,7 @@ fn away_warnings(plan: Plan, stay: Stay) -> List<Text> {
 
 // `span` counts from the first of the past days.
 fn closed_warning(plan: Plan, span: Span) -> Text {
-  days = plan.earlier.past.days
+  days = plan.carryover.past.days
   dates = Dates { first: days[span.first].date, last: days[span.last].date }
   "NOT REVISED: {dates.describe()}. School is now closed then, and no host is arranged."
 }
@@ -117,8 +117,8 @@ pub fn warnings(plan: Plan) -> List<Text> {
   claim if return_warning(plan) is some(warning) { result.has(warning) }
 
   // No past day that's now closed is passed over in silence.
-  claim every day in plan.earlier.now_closed {
-    any span in as_spans(plan.earlier.now_closed) {
+  claim every day in plan.carryover.now_closed {
+    any span in as_spans(plan.carryover.now_closed) {
       span.first <= day <= span.last and result.has(closed_warning(plan, span))
     }
   }
@@ -133,8 +133,8 @@ pub fn warnings(plan: Plan) -> List<Text> {
     }
   }
 
-  for span in as_spans(plan.earlier.now_closed) { found.push(closed_warning(plan, span)) }
-  for name in plan.earlier.lost_free_lines {
+  for span in as_spans(plan.carryover.now_closed) { found.push(closed_warning(plan, span)) }
+  for name in plan.carryover.lost_free_lines {
     found.push(
       "{name} no longer has a free line, so can be given any day. If they've cancelled, remove the host."
     )

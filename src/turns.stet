@@ -10,7 +10,7 @@ pub data Chore { day: Int, job: Size }
 pub data Turn { chore: Chore, child: Size? }
 
 // What a saved plan says about turns, when it's revised from day 0.
-pub data Earlier {
+pub data SavedTurns {
   past: List<Turn> = [],  // Those before day 0, in order, of the children who are still listed.
 
   // Who had each chore from day 0. It's none if the children or their excuses have changed.
@@ -63,8 +63,8 @@ pub spec fn is_fair(children: [Child], past: [Turn], turns: [Turn]) -> Bool {
   }
 }
 
-pub spec fn is_as_saved(earlier: Earlier, turns: [Turn]) -> Bool {
-  earlier.helpers is some(helpers) and every turn in turns { turn.child == helpers.get(turn.chore) }
+pub spec fn is_as_saved(saved: SavedTurns, turns: [Turn]) -> Bool {
+  saved.helpers is some(helpers) and every turn in turns { turn.child == helpers.get(turn.chore) }
 }
 
 // What a child has done so far.
@@ -167,14 +167,14 @@ fn as_saved(children: [Child], chores: [Chore], helpers: Map<Chore, Size>) -> Li
 }
 
 // Returns a turn for each chore. The chores have to be in order of their days.
-pub fn share(children: [Child], chores: [Chore], earlier: Earlier = Earlier {}) -> List<Turn> {
+pub fn share(children: [Child], chores: [Chore], saved: SavedTurns = SavedTurns {}) -> List<Turn> {
   claim result.size == chores.size and every at, turn in result { turn.chore == chores[at] }
   claim respects_excuses(children, result)
-  claim is_as_saved(earlier, result) or is_fair(children, earlier.past, result)
+  claim is_as_saved(saved, result) or is_fair(children, saved.past, result)
 
-  if earlier.helpers is some(helpers) and as_saved(children, chores, helpers) is some(kept) {
+  if saved.helpers is some(helpers) and as_saved(children, chores, helpers) is some(kept) {
     return kept
   }
 
-  share_afresh(children, chores, earlier.past)
+  share_afresh(children, chores, saved.past)
 }

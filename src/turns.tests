@@ -1,13 +1,13 @@
 // Shares out `jobs` jobs on each day. Each word of the answer is a day, with a child's initial for
 // each job, or a dash if no child can do it.
-fn rota(children: [Child], days: Size, jobs: Size, earlier: Earlier = Earlier {}) -> Text {
+fn rota(children: [Child], days: Size, jobs: Size, saved: SavedTurns = SavedTurns {}) -> Text {
   var chores = List<Chore>()
   for day in 0..days {
     for job in 0..jobs { chores.push(Chore { day, job }) }
   }
 
   names =
-    share(children, chores, earlier).map(turn => turn.child.map(at => children[at].name) else "-")
+    share(children, chores, saved).map(turn => turn.child.map(at => children[at].name) else "-")
   names.chunks(jobs).map(day => day.join("")).join(" ")
 }
 
@@ -58,15 +58,17 @@ fn turns_in(written: Str, first: Int) -> List<Turn> {
   turns
 }
 
-fn after(past: Str) -> Earlier { Earlier { past: turns_in(past, -past.split(' ').count()) } }
+fn after(past: Str) -> SavedTurns {
+  SavedTurns { past: turns_in(past, -past.split(' ').count()) }
+}
 
-fn saved(written: Str) -> Earlier {
+fn saved_as(written: Str) -> SavedTurns {
   var helpers = Map<Chore, Size>()
   for turn in turns_in(written, 0) {
     if turn.child is some(child) { helpers[turn.chore] = child }
   }
 
-  Earlier { helpers }
+  SavedTurns { helpers }
 }
 
 test "past turns count, and so do which job they were and how long ago" {
@@ -81,15 +83,15 @@ test "a child who is far behind starts one behind, and doesn't make up for lost 
 }
 
 test "saved turns are kept, unless a chore has come or gone" {
-  expect rota(abc, 3, 1, saved("C C B")) == "C C B"
-  expect rota(abc, 4, 1, saved("C C B")) == "A B C A"
-  expect rota(abc, 2, 1, saved("C C B")) == "A B"
+  expect rota(abc, 3, 1, saved_as("C C B")) == "C C B"
+  expect rota(abc, 4, 1, saved_as("C C B")) == "A B C A"
+  expect rota(abc, 2, 1, saved_as("C C B")) == "A B"
 }
 
 test "a job that no child may do doesn't undo the saved turns" {
-  expect rota([child("A", [1]), child("B", [1])], 2, 2, saved("B B")) == "B- B-"
+  expect rota([child("A", [1]), child("B", [1])], 2, 2, saved_as("B B")) == "B- B-"
 }
 
 test "a saved turn is never kept for a child who is excused from it" {
-  expect rota([child("A"), child("B", [0])], 2, 1, saved("B A")) == "A A"
+  expect rota([child("A"), child("B", [0])], 2, 1, saved_as("B A")) == "A A"
 }
