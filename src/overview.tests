@@ -66,3 +66,11 @@ test "the teacher is warned if a past host is away on the day that they're to re
   expect summary.warnings(revised(planned(class), changed, "2027-01-18")) == [warning]
   expect summary.warnings(revised(planned(class), changed, "2027-01-19")).is_empty()
 }
+
+test "a past host is warned of as they're now spelled and listed, and not once they've left" {
+  others = class.cut_text("host:").0 + "host: Ms Lee\n  away: 2027-01-18\n"
+  retyped = others + "host: MR  KIM\n  away: 2027-01-18"
+  warning = "MR  KIM is away on Mon 18 Jan 2027, but is asked to return Biscuit to school that day."
+  expect summary.warnings(revised(planned(class), retyped, "2027-01-18")) == [warning]
+  expect summary.warnings(revised(planned(class), others, "2027-01-18")).is_empty()
+}

@@ -6,7 +6,6 @@ import ./diary { Dates }
 import ./handovers
 import ./hosting { Family }
 import ./letters
-import ./names { as_seen }
 import ./plan { Plan }
 import ./stays { Stay }
 
@@ -63,9 +62,8 @@ fn away_warning(plan: Plan, family: Family, day: Int, errand: Str) -> Text {
 
 // A stay that's in the past may still end with a trip on the day that the plan is revised from.
 fn return_warning(plan: Plan) -> Text? {
-  eve = try plan.carryover.past.days.last()
-  :host(name) = eve.adult else return none
-  family = try plan.class.families.first_where(family => as_seen(family.name) == as_seen(name))
+  :host(host) = try plan.carryover.hosts.past.last() else return none
+  family = plan.class.families[host]
   if not family.is_away(0) { return none }
   away_warning(plan, family, 0, "return {plan.class.pet} to school")
 }
