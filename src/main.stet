@@ -17,7 +17,7 @@ import ./letters
 import ./outline { Mistake }
 import ./overview
 import ./plan { Plan }
-import ./revision
+import ./revision { Notices, Revision }
 import ./saved { Saved }
 import ./summary
 
@@ -94,7 +94,7 @@ fn read_saved(source: cli.File) -> Saved {
   }
 }
 
-fn read_revision(file: cli.File, before: Saved, from: Date) -> Plan {
+fn read_revision(file: cli.File, before: Saved, from: Date) -> Revision {
   class = read_class(file)
   revision.revise(class, before, from) catch refusal {
     message = match refusal {
@@ -107,7 +107,7 @@ fn read_revision(file: cli.File, before: Saved, from: Date) -> Plan {
   }
 }
 
-fn documents(made: Plan, to_do: [Text]) -> List<Document> {
+fn documents(made: Plan, notices: Notices, to_do: [Text]) -> List<Document> {
   // Each stay's letter is saved under the date on which the stay starts.
   claim result.size == 3 + made.carryover.past.letters.size + made.stays.size
   claim every at, stay in made.stays {
@@ -129,7 +129,10 @@ fn documents(made: Plan, to_do: [Text]) -> List<Document> {
 
   record = Saved(made)
   var pages: List<Document> = [
-    Document { name: folder.overview_name, contents: overview.render(made, to_do).into_text() },
+    Document {
+      name: folder.overview_name,
+      contents: overview.render(made, notices, to_do).into_text(),
+    },
     Document { name: folder.charts_name, contents: charts.render(made).into_text() },
     Document { name: folder.saved_name, contents: record.encode() },
   ]
@@ -149,8 +152,14 @@ fn still_holds(source: cli.File, before: Saved) -> Bool {
   (read_saved(source) == before) catch _ { false }
 }
 
-fn write_pages(made: Plan, to_do: [Text], out: cli.File, is_current: fn() -> Bool) {
-  folder.save(out.path(), documents(made, to_do), () => if not is_current() {
+fn write_pages(
+  made: Plan,
+  notices: Notices,
+  to_do: [Text],
+  out: cli.File,
+  is_current: fn() -> Bool,
+) {
+  folder.save(out.path(), documents(made, notices, to_do), () => if not is_current() {
     fail Overtaken {}
   }) catch e {
     reason = match e {
@@ -182,13 +191,13 @@ fn run(command: Command) -> Outcome {
   // So does a revision, whose plan has just the days from the date.
   claim if succeeds and command is :revise(_, _, _) {
     any read_revision(_, _, _) returned made {
-      result == if made.keepers.has(:nobody) { Outcome.uncovered } else { Outcome.done }
+      result == if made.plan.keepers.has(:nobody) { Outcome.uncovered } else { Outcome.done }
     }
   }
 
   // A revision writes nothing if it's refused, or without --out.
   claim if command is :revise(_, _, options) and options.out is none { folder.save never called }
-  claim before write_pages(_, _, _, _) {
+  claim before write_pages(_, _, _, _, _) {
     read_plan(_) returned _ or read_revision(_, _, _) returned _
   }
 
@@ -202,20 +211,20 @@ fn run(command: Command) -> Outcome {
     }
     :plan(file, output) => {
       made = read_plan(file)
-      if output.out is some(out) { write_pages(made, [], out, () => true) }
+      if output.out is some(out) { write_pages(made, Notices {}, [], out, () => true) }
       print(summary.text(made))
       if output.packs { print(summary.packs(made)) }
       if made.is_covered() { :done } else { :uncovered }
     }
     :revise(file, source, options) => {
       before = read_saved(source)
-      made = read_revision(file, before, options.from)
+      Revision { plan: made, notices } = read_revision(file, before, options.from)
       to_do = changes.lines(changes.between(before.diary, Saved(made).diary))
       if options.out is some(out) {
-        write_pages(made, to_do, out, () => still_holds(source, before))
+        write_pages(made, notices, to_do, out, () => still_holds(source, before))
       }
 
-      print(summary.text(made) + to_do.join("\n") + "\n")
+      print(summary.text(made, notices) + to_do.join("\n") + "\n")
       if options.packs { print(summary.packs(made)) }
       if made.is_covered() { :done } else { :uncovered }
     }

@@ -6,7 +6,8 @@ import ./changes
 import ./charts
 import ./diary { Day }
 import ./plan { Plan }
-import ./reading { pack_line_from, planned, revised, words_in }
+import ./reading { pack_line_from, planned, revised, revision_of, words_in }
+import ./revision { Revision }
 import ./saved { Saved }
 import ./sketches { Count, Days, Excuses, Host, Job, Portion, Sketch }
 import ./summary
@@ -263,7 +264,7 @@ fn check_packs(term: Term, from: Int) {
 }
 
 // The warnings of what has changed since the last save come after all the others.
-fn check_warnings(saved_from: Sketch, sketch: Sketch, before: Term, after: Term, from: Int) {
+fn check_warnings(saved_from: Sketch, sketch: Sketch, before: Term, after: Revision, from: Int) {
   var expected = List<Text>()
   missed = days_from(0, from).filter(day => before.is_open(day) and not sketch.is_open(day))
   for first in missed.filter(day => not missed.has(day - 1)) {
@@ -284,7 +285,7 @@ fn check_warnings(saved_from: Sketch, sketch: Sketch, before: Term, after: Term,
     }
   }
 
-  warnings = summary.warnings(after.plan)
+  warnings = summary.warnings(after.plan, after.notices)
   others = warnings.filter(
     warning => not (warning.contains("NOT REVISED") or warning.contains("free line"))
   )
@@ -308,7 +309,8 @@ fn check(take first: Sketch, steps: [Step]) {
     var from = min(step.from, sketch.last_day())
     while not (sketch.is_open(from) and term.is_open(from)) { from -= 1 }
 
-    after = Term(revised(term.plan, sketch.file(), sketch.date(from)), term.classes[..from], sketch)
+    made = revision_of(term.plan, sketch.file(), sketch.date(from))
+    after = Term(made.plan, term.classes[..from], sketch)
     expect after.days[..from] == term.days[..from]
     expect days_from(from, after.days.size).all(day => after.is_open(day) == sketch.is_open(day))
     expect List.filled_by(after.days.size, day => after.host(day))
@@ -317,7 +319,7 @@ fn check(take first: Sketch, steps: [Step]) {
     check_turns(sketch, term, after, from)
     check_sheets(sketch, term, after, from)
     check_packs(after, from)
-    check_warnings(saved_from, sketch, term, after, from)
+    check_warnings(saved_from, sketch, term, made, from)
     check_nothing_more_changes(sketch, after, from)
     term = after
   }

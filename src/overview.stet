@@ -5,6 +5,7 @@ import ./folder
 import ./names { as_seen }
 import ./page
 import ./plan { Plan }
+import ./revision { Notices }
 import ./summary { Row }
 
 fn stay_row(row: Row) -> Html {
@@ -87,10 +88,10 @@ fn turn_table(plan: Plan) -> Html {
 }
 
 // `to_do` has what a revision says about the letters and charts.
-pub fn render(plan: Plan, to_do: [Text] = []) -> Html {
+pub fn render(plan: Plan, notices: Notices = Notices {}, to_do: [Text] = []) -> Html {
   reminders: List<Html> = to_do.map(line => "<p>{line}</p>\n")
   warnings: List<Html> =
-    summary.warnings(plan).map(warning => "<p class='uncovered'>{warning}</p>\n")
+    summary.warnings(plan, notices).map(warning => "<p class='uncovered'>{warning}</p>\n")
   page.whole(summary.title(plan), """
     <section>
     {page.header("For {plan.class.teacher}", summary.title(plan))}

@@ -1,5 +1,5 @@
 import ./classes { opening }
-import ./reading { planned, revised, words_of }
+import ./reading { planned, revision_of, words_of }
 
 const class = """
   {opening("2027-01-15", "2027-01-25")}
@@ -43,7 +43,8 @@ test "after a revision it has the past stays and real turns, but only warnings f
     .replace("job: Clean", "job: Scrub")
     .replace("from: Clean", "from: Feed")
     .replace("child: Bo", "child: Cy")
-  expect words_of(render(revised(planned(class), changed, "2027-01-25"))) == """
+  made = revision_of(planned(class), changed, "2027-01-25")
+  expect words_of(render(made.plan, made.notices)) == """
     For Ms Rivera
     Care plan for Biscuit, Fri 15 Jan 2027 to Tue 26 Jan 2027
     Ms Rivera has the school days. Nothing is arranged after Tue 26 Jan 2027.
@@ -60,17 +61,22 @@ test "after a revision it has the past stays and real turns, but only warnings f
     """
 }
 
+fn warnings_after(changed: Str, from: Str) -> List<Text> {
+  made = revision_of(planned(class), changed, from)
+  summary.warnings(made.plan, made.notices)
+}
+
 test "the teacher is warned if a past host is away on the day that they're to return" {
   changed = class.replace("away: 2027-01-24", "away: 2027-01-15 to 2027-01-18")
   warning = "Mr Kim is away on Mon 18 Jan 2027, but is asked to return Biscuit to school that day."
-  expect summary.warnings(revised(planned(class), changed, "2027-01-18")) == [warning]
-  expect summary.warnings(revised(planned(class), changed, "2027-01-19")).is_empty()
+  expect warnings_after(changed, "2027-01-18") == [warning]
+  expect warnings_after(changed, "2027-01-19").is_empty()
 }
 
 test "a past host is warned of as they're now spelled and listed, and not once they've left" {
   others = class.cut_text("host:").0 + "host: Ms Lee\n  away: 2027-01-18\n"
   retyped = others + "host: MR  KIM\n  away: 2027-01-18"
   warning = "MR  KIM is away on Mon 18 Jan 2027, but is asked to return Biscuit to school that day."
-  expect summary.warnings(revised(planned(class), retyped, "2027-01-18")) == [warning]
-  expect summary.warnings(revised(planned(class), others, "2027-01-18")).is_empty()
+  expect warnings_after(retyped, "2027-01-18") == [warning]
+  expect warnings_after(others, "2027-01-18").is_empty()
 }

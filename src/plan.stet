@@ -16,8 +16,6 @@ pub data Carryover {
   hosts: hosting.SavedHosts = hosting.SavedHosts {},
   turns: turns.SavedTurns = turns.SavedTurns {},
   same_children_since: Date? = none,  // It's none if they or their excuses are new on day 0.
-  now_closed: List<Size> = [],  // The places in `past.days` of school days that are now closed.
-  lost_free_lines: List<Text> = [],  // The hosts who had a `free` line, and now have none.
 }
 
 pub type Plan {

@@ -5,15 +5,17 @@ import time { Date }
 import ./class_file
 import ./outline
 import ./plan { Plan }
-import ./revision
+import ./revision { Revision }
 import ./saved { Saved }
 
 pub fn planned(text: Str) -> Plan { Plan(class_file.read(outline.read(text))) }
 
-pub fn revised(before: Plan, text: Str, from: Str) -> Plan {
+pub fn revision_of(before: Plan, text: Str, from: Str) -> Revision {
   date = Date.parse(from) else panic("{from} isn't a date")
   revision.revise(class_file.read(outline.read(text)), Saved(before), date)
 }
+
+pub fn revised(before: Plan, text: Str, from: Str) -> Plan { revision_of(before, text, from).plan }
 
 // Returns the words of a page, with a line for each row or paragraph and a bar after each cell.
 // A circle to tick is an O.

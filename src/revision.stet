@@ -12,6 +12,15 @@ import ./saved { Roster, Saved }
 import ./schedule { Rhythm }
 import ./turns { Chore, Turn }
 
+// The changes to the class file that the teacher is warned of, because the revised plan doesn't
+// show them. A new plan has none.
+pub data Notices {
+  now_closed: List<Int> = [],        // The school days before day 0 on which school is now closed.
+  lost_free_lines: List<Text> = [],  // The hosts who had a `free` line, and now have none.
+}
+
+pub data Revision { plan: Plan, notices: Notices }
+
 pub type Refusal = first_day_changed | no_school_in_class_file | no_school_in_saved_plan
 
 fn is_due(job: Job, day: Day) -> Bool {
@@ -130,16 +139,17 @@ fn saved_turns(class: Classroom, days: [Day], start: Size, may_keep: Bool) -> tu
   turns.SavedTurns { past, helpers: if may_keep { helpers } else { none } }
 }
 
-fn now_closed(class: Classroom, past: [Day]) -> List<Size> {
+// `class` is for the whole term, and `past` has the saved days before day 0.
+fn now_closed(class: Classroom, past: [Day]) -> List<Int> {
   require past.size <= class.calendar.is_open.size
-  claim every at in result { at < past.size }
+  claim every day in result { -past.size <= day < 0 }
   claim every at, day in past {
-    result.has(at) == (day.adult is :teacher(_) and not class.calendar.is_open[at])
+    result.has(at - past.size) == (day.adult is :teacher(_) and not class.calendar.is_open[at])
   }
 
-  var found = List<Size>()
+  var found = List<Int>()
   for at, day in past {
-    if day.adult is :teacher(_) and not class.calendar.is_open[at] { found.push(at) }
+    if day.adult is :teacher(_) and not class.calendar.is_open[at] { found.push(at - past.size) }
   }
 
   found
@@ -152,7 +162,7 @@ fn lost_free_lines(class: Classroom, saved: Saved) -> List<Text> {
     .map(family => family.name)
 }
 
-pub fn revise(class: Classroom, saved: Saved, from: Date) -> Plan {
+pub fn revise(class: Classroom, saved: Saved, from: Date) -> Revision {
   spec offset = time.days_between(class.calendar.first, from)
   claim succeeds
     == (class.calendar.first == saved.diary.days[0].date
@@ -162,20 +172,20 @@ pub fn revise(class: Classroom, saved: Saved, from: Date) -> Plan {
 
   // The past comes from the saved plan alone, and only the days from the date are planned.
   claim if succeeds {
-    result.carryover.past.days == saved.diary.days.filter(day => day.date < from)
-      and result.carryover.past.letters
+    result.plan.carryover.past.days == saved.diary.days.filter(day => day.date < from)
+      and result.plan.carryover.past.letters
         == saved.diary.letters.filter(letter => letter.dates.first < from)
-      and result.carryover.past.charts
+      and result.plan.carryover.past.charts
         == saved.diary.charts.filter(chart => chart.dates().first < from)
-      and result.class.calendar.first == from
-      and result.class.calendar.is_open == class.calendar.is_open[offset..]
+      and result.plan.class.calendar.first == from
+      and result.plan.class.calendar.is_open == class.calendar.is_open[offset..]
   }
 
   // A job's first deadline is one gap after it was last due, or the date itself if that has gone
   // by.
   claim if succeeds {
-    result.class.jobs.size == class.jobs.size and every at, job in class.jobs {
-      rhythm = result.class.jobs[at].rhythm
+    result.plan.class.jobs.size == class.jobs.size and every at, job in class.jobs {
+      rhythm = result.plan.class.jobs[at].rhythm
       rhythm.gap == job.rhythm.gap
         and rhythm.is_big == job.rhythm.is_big
         and offset + rhythm.last_done + rhythm.gap
@@ -185,19 +195,19 @@ pub fn revise(class: Classroom, saved: Saved, from: Date) -> Plan {
 
   // The excuses, the reserve and each family's dates are those of the class file.
   claim if succeeds {
-    result.class.children == class.children
-      and result.class.reserve == class.reserve
-      and result.class.families.size == class.families.size
+    result.plan.class.children == class.children
+      and result.plan.class.reserve == class.reserve
+      and result.plan.class.families.size == class.families.size
       and every at, family in class.families {
-        is_counted_from(result.class.families[at].free, family.free, offset)
-          and is_counted_from(result.class.families[at].away, family.away, offset)
+        is_counted_from(result.plan.class.families[at].free, family.free, offset)
+          and is_counted_from(result.plan.class.families[at].away, family.away, offset)
       }
   }
 
   // Each past day that's left to the teacher although school is now closed is noted, and no other.
   claim if succeeds {
-    result.carryover.now_closed.all(day => day < offset) and every day in 0..offset {
-      result.carryover.now_closed.has(day)
+    result.notices.now_closed.all(day => -offset <= day < 0) and every day in 0..offset {
+      result.notices.now_closed.has(day - offset)
         == (saved.diary.days[day].adult is :teacher(_) and not class.calendar.is_open[day])
     }
   }
@@ -211,12 +221,18 @@ pub fn revise(class: Classroom, saved: Saved, from: Date) -> Plan {
 
   // Before `since`, the saved turns were shared among other children than the roster's.
   may_keep_turns = saved.roster.since <= from and has_same_children(class, saved.roster)
-  Plan.resume(rest_of_term(class, days[..start]), Carryover {
+  plan = Plan.resume(rest_of_term(class, days[..start]), Carryover {
     past: saved.diary.before(from),
     hosts: saved_hosts(class, saved.diary, start),
     turns: saved_turns(class, days, start, may_keep_turns),
     same_children_since: if may_keep_turns { saved.roster.since } else { none },
-    now_closed: now_closed(class, days[..start]),
-    lost_free_lines: lost_free_lines(class, saved),
   })
+
+  Revision {
+    plan,
+    notices: Notices {
+      now_closed: now_closed(class, days[..start]),
+      lost_free_lines: lost_free_lines(class, saved),
+    },
+  }
 }

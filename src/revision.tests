@@ -1,5 +1,5 @@
 import ./classes { opening }
-import ./reading { planned, revised }
+import ./reading { planned, revised, revision_of }
 
 // Three weeks from Monday 11 January 2027.
 const class = """
@@ -130,5 +130,5 @@ test "hosts who have lost their free lines are found by name, in the class file'
   )
   retyped = start
     + "host: New\nhost: MS  LEE\n away: 2027-01-23\nhost: Same\nhost: Mr Kim\n# free: 2026-01-16"
-  expect revised(before, retyped, "2027-01-19").carryover.lost_free_lines == ["MS  LEE", "Mr Kim"]
+  expect revision_of(before, retyped, "2027-01-19").notices.lost_free_lines == ["MS  LEE", "Mr Kim"]
 }

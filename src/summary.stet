@@ -7,6 +7,7 @@ import ./handovers
 import ./hosting { Family }
 import ./letters
 import ./plan { Plan }
+import ./revision { Notices }
 import ./stays { Stay }
 
 pub fn title(plan: Plan) -> Text {
@@ -99,15 +100,15 @@ fn away_warnings(plan: Plan, stay: Stay) -> List<Text> {
   found
 }
 
-// `span` counts from the first of the past days.
+// `span` is before day 0, which is the day after the last of the past ones.
 fn closed_warning(plan: Plan, span: Span) -> Text {
-  days = plan.carryover.past.days
-  dates = Dates { first: days[span.first].date, last: days[span.last].date }
+  past = plan.carryover.past.days
+  dates = Dates { first: past[past.size + span.first].date, last: past[past.size + span.last].date }
   "NOT REVISED: {dates.describe()}. School is now closed then, and no host is arranged."
 }
 
 // Returns a sentence for each thing that the teacher has to act on.
-pub fn warnings(plan: Plan) -> List<Text> {
+pub fn warnings(plan: Plan, notices: Notices) -> List<Text> {
   claim every stay in plan.stays {
     every warning in away_warnings(plan, stay) { result.has(warning) }
   }
@@ -115,8 +116,8 @@ pub fn warnings(plan: Plan) -> List<Text> {
   claim if return_warning(plan) is some(warning) { result.has(warning) }
 
   // No past day that's now closed is passed over in silence.
-  claim every day in plan.carryover.now_closed {
-    any span in as_spans(plan.carryover.now_closed) {
+  claim every day in notices.now_closed {
+    any span in as_spans(notices.now_closed) {
       span.first <= day <= span.last and result.has(closed_warning(plan, span))
     }
   }
@@ -131,8 +132,8 @@ pub fn warnings(plan: Plan) -> List<Text> {
     }
   }
 
-  for span in as_spans(plan.carryover.now_closed) { found.push(closed_warning(plan, span)) }
-  for name in plan.carryover.lost_free_lines {
+  for span in as_spans(notices.now_closed) { found.push(closed_warning(plan, span)) }
+  for name in notices.lost_free_lines {
     found.push(
       "{name} no longer has a free line, so can be given any day. If they've cancelled, remove the host."
     )
@@ -151,7 +152,7 @@ pub fn packs(plan: Plan) -> Text {
   plan.stays.map(stay => "{letters.pack_line(plan, stay)}\n").join("")
 }
 
-pub fn text(plan: Plan) -> Text {
+pub fn text(plan: Plan, notices: Notices = Notices {}) -> Text {
   var cells: List<List<Text>> = [["Out of class", "Days", "Host"]]
   for row in rows(plan) {
     cells.push([row.dates.describe(), "{row.dates.size()}", row.host_name()])
@@ -159,7 +160,7 @@ pub fn text(plan: Plan) -> Text {
 
   var lines: List<Text> = [title(plan), ""]
   if cells.size > 1 { lines.push(unicode.format_table(cells, [:left, :right])) }
-  lines.append(warnings(plan))
+  lines.append(warnings(plan, notices))
   lines.push(closing(plan))
   lines.join("\n") + "\n"
 }
