@@ -48,6 +48,21 @@ test "the example is planned with a host for every closed day" with scenarios {
   })
 }
 
+test "each command's help says what --out and --packs mean for it" with scenarios {
+  with_class("", () => {
+    expect run_command("plan --help").stdout.contains("""
+      --out DIR  write the pages to print in this folder, in place of an earlier plan's
+        --packs    end with the supplies to pack for each stay
+
+      """)
+    expect run_command("revise --help").stdout.contains("""
+      --out DIR    write the pages to print in this folder, which may be SAVED
+        --packs      end with the supplies to pack for each stay from DATE
+
+      """)
+  })
+}
+
 test "an uncovered break is flagged, with the days that need an offer" with scenarios {
   with_class(short_of_hosts(), () => {
     result = run_command("plan class.txt")
