@@ -17,7 +17,7 @@ import ./letters
 import ./outline { Mistake }
 import ./overview
 import ./plan { Plan }
-import ./revision { Notices, Revision }
+import ./revision { Notices, Refusal }
 import ./saved { Saved }
 import ./summary
 
@@ -35,6 +35,8 @@ data Output {
   packs: Bool,     // end with the supplies to pack for each stay
 }
 
+// An option's comment is its help, so `revise` declares Output's two again to word them its own
+// way.
 data Revising {
   from: Date,      // the first school day that may change, such as 2027-01-19
   out: cli.File?,  // write the pages to print in this folder, which may be SAVED
@@ -44,6 +46,8 @@ data Revising {
 Options is cli.Cli { command as "COMMAND" }
 Output is cli.Cli { out as "--out DIR" }
 Revising is cli.Cli { from as "--from DATE", out as "--out DIR" }
+
+fn Revising.output(self) -> Output { Output { out: @out, packs: @packs } }
 
 table Outcome | exit_code: u8 {
   done        | 0
@@ -78,8 +82,6 @@ fn read_class(file: cli.File) -> Classroom {
   }
 }
 
-fn read_plan(file: cli.File) -> Plan { Plan(read_class(file)) }
-
 fn read_saved(source: cli.File) -> Saved {
   text = io.read_text("{source.path()}/{folder.saved_name}") catch e {
     fail Failure {
@@ -94,20 +96,49 @@ fn read_saved(source: cli.File) -> Saved {
   }
 }
 
-fn read_revision(file: cli.File, before: Saved, from: Date) -> Revision {
-  class = read_class(file)
-  revision.revise(class, before, from) catch refusal {
-    message = match refusal {
-      :first_day_changed => "{file}: the first day has changed. The saved plan's is {short_form(before.diary.days[0].date)}"
-      :no_school_in_class_file => "--from: {short_form(from)} isn't a school day in {file}"
-      :no_school_in_saved_plan => "--from: {short_form(from)} isn't a school day in the saved plan"
-    }
+// The plan that a revision read from `source`, and the one that's to follow it.
+data Succession { source: cli.File, before: Saved, after: Saved }
 
-    fail Failure { outcome: :bad_input, message }
+// A plan that's ready to be saved and printed. Only a revision has more than the plan itself.
+type Draft {
+  plan: Plan,
+  notices: Notices = Notices {},
+  to_do: List<Text> = [],
+  succession: Succession? = none,
+}
+  claim if @succession is some(succession) { succession.after == Saved(@plan) }
+
+fn plan_afresh(file: cli.File) -> Draft { Draft { plan: Plan(read_class(file)) } }
+
+fn explained(refusal: Refusal, file: cli.File, before: Saved, from: Date) -> Text {
+  match refusal {
+    :first_day_changed => "{file}: the first day has changed. The saved plan's is {short_form(before.diary.days[0].date)}"
+    :no_school_in_class_file => "--from: {short_form(from)} isn't a school day in {file}"
+    :no_school_in_saved_plan => "--from: {short_form(from)} isn't a school day in the saved plan"
   }
 }
 
-fn documents(made: Plan, notices: Notices, to_do: [Text]) -> List<Document> {
+fn revise_saved(file: cli.File, source: cli.File, from: Date) -> Draft {
+  before = read_saved(source)
+  class = read_class(file)
+  made = revision.revise(class, before, from) catch refusal {
+    fail Failure { outcome: :bad_input, message: explained(refusal, file, before, from) }
+  }
+
+  after = Saved(made.plan)
+  to_do = changes.lines(changes.between(before.diary, after.diary))
+  Draft {
+    plan: take made.plan,
+    notices: take made.notices,
+    to_do,
+    succession: Succession { source, before, after },
+  }
+}
+
+fn documents(draft: Draft, record: Saved) -> List<Document> {
+  proved require record == Saved(draft.plan)
+  spec made = draft.plan
+
   // Each stay's letter is saved under the date on which the stay starts.
   claim result.size == 3 + made.carryover.past.letters.size + made.stays.size
   claim every at, stay in made.stays {
@@ -127,13 +158,12 @@ fn documents(made: Plan, notices: Notices, to_do: [Text]) -> List<Document> {
     every earlier in 0..later { result[earlier].name != page.name }
   }
 
-  record = Saved(made)
   var pages: List<Document> = [
     Document {
       name: folder.overview_name,
-      contents: overview.render(made, notices, to_do).into_text(),
+      contents: overview.render(draft.plan, draft.notices, draft.to_do).into_text(),
     },
-    Document { name: folder.charts_name, contents: charts.render(made).into_text() },
+    Document { name: folder.charts_name, contents: charts.render(draft.plan).into_text() },
     Document { name: folder.saved_name, contents: record.encode() },
   ]
 
@@ -148,20 +178,19 @@ fn documents(made: Plan, notices: Notices, to_do: [Text]) -> List<Document> {
 // Another run changed the saved plan while this one was revising it.
 data Overtaken {}
 
-fn still_holds(source: cli.File, before: Saved) -> Bool {
-  (read_saved(source) == before) catch _ { false }
+fn check_not_overtaken(draft: Draft) {
+  succession = draft.succession else return
+  still_holds = (read_saved(succession.source) == succession.before) catch _ { false }
+  if not still_holds { fail Overtaken {} }
 }
 
-fn write_pages(
-  made: Plan,
-  notices: Notices,
-  to_do: [Text],
-  out: cli.File,
-  is_current: fn() -> Bool,
-) {
-  folder.save(out.path(), documents(made, notices, to_do), () => if not is_current() {
-    fail Overtaken {}
-  }) catch e {
+fn write_pages(draft: Draft, out: cli.File) {
+  pages = match draft.succession {
+    some(succession) => documents(draft, succession.after)
+    none => documents(draft, Saved(draft.plan))
+  }
+
+  folder.save(out.path(), pages, () => check_not_overtaken(draft)) catch e {
     reason = match e {
       Overtaken(_) => "another run was busy with the saved plan. Try again"
       folder.NotOurs(found) =>
@@ -180,25 +209,33 @@ fn print(text: Str) {
   }
 }
 
+// Saves and prints a plan, whether it's new or revised.
+fn deliver(draft: Draft, output: Output) -> Outcome {
+  if output.out is some(out) { write_pages(draft, out) }
+  print(summary.text(draft.plan, draft.notices) + draft.to_do.map(line => "{line}\n").join(""))
+  if output.packs { print(summary.packs(draft.plan)) }
+  if draft.plan.is_covered() { :done } else { :uncovered }
+}
+
 fn run(command: Command) -> Outcome {
   // A plan only exits with 0 if every day has an adult, and with 1 if one doesn't.
   claim if succeeds and command is :plan(_, _) {
-    any read_plan(_) returned made {
-      result == if made.keepers.has(:nobody) { Outcome.uncovered } else { Outcome.done }
+    any plan_afresh(_) returned draft {
+      result == if draft.plan.keepers.has(:nobody) { Outcome.uncovered } else { Outcome.done }
     }
   }
 
   // So does a revision, whose plan has just the days from the date.
   claim if succeeds and command is :revise(_, _, _) {
-    any read_revision(_, _, _) returned made {
-      result == if made.plan.keepers.has(:nobody) { Outcome.uncovered } else { Outcome.done }
+    any revise_saved(_, _, _) returned draft {
+      result == if draft.plan.keepers.has(:nobody) { Outcome.uncovered } else { Outcome.done }
     }
   }
 
   // A revision writes nothing if it's refused, or without --out.
   claim if command is :revise(_, _, options) and options.out is none { folder.save never called }
-  claim before write_pages(_, _, _, _, _) {
-    read_plan(_) returned _ or read_revision(_, _, _) returned _
+  claim before write_pages(_, _) {
+    plan_afresh(_) returned _ or revise_saved(_, _, _) returned _
   }
 
   // Files are only changed by way of the check for the teacher's own.
@@ -209,25 +246,9 @@ fn run(command: Command) -> Outcome {
       print(class_file.example)
       :done
     }
-    :plan(file, output) => {
-      made = read_plan(file)
-      if output.out is some(out) { write_pages(made, Notices {}, [], out, () => true) }
-      print(summary.text(made))
-      if output.packs { print(summary.packs(made)) }
-      if made.is_covered() { :done } else { :uncovered }
-    }
-    :revise(file, source, options) => {
-      before = read_saved(source)
-      Revision { plan: made, notices } = read_revision(file, before, options.from)
-      to_do = changes.lines(changes.between(before.diary, Saved(made).diary))
-      if options.out is some(out) {
-        write_pages(made, notices, to_do, out, () => still_holds(source, before))
-      }
-
-      print(summary.text(made, notices) + to_do.join("\n") + "\n")
-      if options.packs { print(summary.packs(made)) }
-      if made.is_covered() { :done } else { :uncovered }
-    }
+    :plan(file, output) => deliver(plan_afresh(file), output)
+    :revise(file, source, options) =>
+      deliver(revise_saved(file, source, options.from), options.output())
   }
 }
 
