@@ -138,19 +138,24 @@ fn revise_saved(file: cli.File, source: cli.File, from: Date) -> Draft {
 fn documents(draft: Draft, record: Saved) -> List<Document> {
   proved require record == Saved(draft.plan)
   spec made = draft.plan
+  spec past_letters = made.carryover.past.letters
+
+  // The files that every plan has come first, then the past letters, and then one for each stay.
+  spec fixed = [folder.overview_name, folder.charts_name, folder.saved_name]
+  claim result.size == fixed.size + past_letters.size + made.stays.size
+  claim every at, name in fixed { result[at].name == name }
 
   // Each stay's letter is saved under the date on which the stay starts.
-  claim result.size == 3 + made.carryover.past.letters.size + made.stays.size
   claim every at, stay in made.stays {
-    page = result[3 + made.carryover.past.letters.size + at]
+    page = result[fixed.size + past_letters.size + at]
     page.name == folder.letter_name(made.class.calendar.date(stay.days.first))
       and page.contents == letters.render(made, stay).text()
   }
 
   // A past letter is saved again word for word.
-  claim every at, letter in made.carryover.past.letters {
-    result[3 + at].name == folder.letter_name(letter.dates.first)
-      and result[3 + at].contents == letter.page
+  claim every at, letter in past_letters {
+    result[fixed.size + at].name == folder.letter_name(letter.dates.first)
+      and result[fixed.size + at].contents == letter.page
   }
 
   // No page is saved over another.
