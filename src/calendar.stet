@@ -7,6 +7,9 @@ import zone
 // No two dates are further apart than this.
 pub const most_days = 3_652_424
 
+// A length of time, in whole days.
+pub type DayCount = Int where 0 <= it <= most_days
+
 // The days from `first` to `last`, including both.
 pub data Span { first: Int, last: Int } where first <= last
 

@@ -1,8 +1,7 @@
 // All that the teacher tells the program.
 
-import ./calendar { Calendar }
+import ./calendar { Calendar, DayCount }
 import ./hosting { Family }
-import ./packs { Reserve }
 import ./pictures { Picture }
 import ./schedule { Rhythm }
 import ./turns { Child }
@@ -27,7 +26,7 @@ pub data Classroom {
   teacher: Text,
   contacts: List<Text> = [],
   calendar: Calendar,
-  reserve: Reserve,
+  reserve: DayCount,           // How late the hamster can come back, without a pack running out.
   equipment: List<Text> = [],  // What goes home with every pack, and comes back.
   jobs: List<Job>,
   children: List<Child> = [],

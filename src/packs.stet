@@ -1,10 +1,7 @@
 // Counts the portions that a job needs for a stay.
 
-import ./calendar { Span, most_days }
+import ./calendar { DayCount, Span }
 import ./schedule { Gap }
-
-// How many days late the hamster can come back, without the pack running out.
-pub type Reserve = Int where 0 <= it <= most_days
 
 pub data Portions { for_stay: Int, spare: Int }
 
@@ -17,7 +14,7 @@ pub fn count_portions(
   is_due: [Bool],
   days: Span,
   deadline: Int,
-  reserve: Reserve,
+  reserve: DayCount,
 ) -> Portions {
   require 0 <= days.first and days.last < is_due.size
   claim result.for_stay == is_due[days.first..days.last + 1].count(due => due)

@@ -2,10 +2,9 @@
 
 import time { Date }
 import unicode
-import ./calendar { Span, Weekday, most_days }
+import ./calendar { DayCount, Span, Weekday, most_days }
 import ./classroom { Amount, Quantity, Supply }
 import ./outline { Line }
-import ./packs { Reserve }
 import ./pictures { Picture }
 
 fn date_in(line: Line, text: Str) -> Date {
@@ -40,10 +39,10 @@ fn days_in(text: Str) -> Int? {
 }
 
 // Reads a length of time, such as "3 days" or "2 weeks".
-pub fn days(line: Line) -> Reserve {
+pub fn days(line: Line) -> DayCount {
   count = days_in(line.value.lower_ascii())
     else fail line.mistake("expected a whole number of days or weeks, such as \"3 days\"")
-  Reserve.of(count) else fail line.mistake("that's more than {most_days.with_commas()} days")
+  DayCount.of(count) else fail line.mistake("that's more than {most_days.with_commas()} days")
 }
 
 pub fn yes_or_no(line: Line) -> Bool {
