@@ -7,8 +7,9 @@ import ./calendar { short_form }
 import ./classroom { Job, Quantity, Supply }
 import ./handovers { Handover }
 import ./hosting { Family }
+import ./packs { Item }
 import ./page
-import ./plan { Item, Plan }
+import ./plan { Plan }
 import ./stays { Stay }
 
 fn name_and_contact(family: Family) -> Text {
@@ -83,9 +84,10 @@ fn items_to_print(plan: Plan, stay: Stay) -> List<Item> {
   require 0 <= stay.days.first and stay.days.last < plan.class.calendar.is_open.size
 
   // A line of the pack is only left off the letter if it has no portions.
-  claim result == plan.pack(stay).filter(item => item.portions.for_stay + item.portions.spare > 0)
+  claim result
+    == packs.contents(plan, stay).filter(item => item.portions.for_stay + item.portions.spare > 0)
 
-  plan.pack(stay).filter(item => item.portions.total() > 0)
+  packs.contents(plan, stay).filter(item => item.portions.total() > 0)
 }
 
 fn packing_list(plan: Plan, stay: Stay) -> Html {

@@ -1,7 +1,10 @@
-// Counts the portions that a job needs for a stay.
+// What goes in the pack for a stay.
 
 import ./calendar { DayCount, Span }
+import ./classroom { Quantity, Supply }
+import ./plan { Plan }
 import ./schedule { Gap }
+import ./stays { Stay }
 
 pub data Portions { for_stay: Int, spare: Int }
 
@@ -9,7 +12,7 @@ pub fn Portions.total(self) -> Int { @for_stay + @spare }
 
 // A portion is used each time that the job is done. `deadline` is the day on which the host would
 // next do it, if the stay ran over.
-pub fn count_portions(
+fn count_portions(
   gap: Gap,
   is_due: [Bool],
   days: Span,
@@ -30,4 +33,75 @@ pub fn count_portions(
   for_stay = is_due[days.first..days.last + 1].count(due => due)
   comes_up = for_stay > 0 or deadline <= days.last + reserve
   Portions { for_stay, spare: if comes_up { reserve.ceil_div(gap) } else { 0 } }
+}
+
+// One line of a packing list.
+pub data Item { job: Size, supply: Supply, portions: Portions }
+
+// How much of the supply all its portions come to.
+pub fn Item.amount(self) -> Quantity {
+  claim result.units == @supply.amount.units * (@portions.for_stay + @portions.spare)
+
+  Quantity(@supply.amount) * @portions.total()
+}
+
+// The job is due in the stay, or would be if the hamster stayed on through the reserve.
+spec fn comes_up(plan: Plan, stay: Stay, job: Int) -> Bool {
+  plan.is_due[job][stay.days.first..stay.days.last + 1].count(due => due) > 0
+    or plan.next_deadline(job, stay.days.last) <= stay.days.last + plan.class.reserve
+}
+
+spec fn is_enough(plan: Plan, stay: Stay, job: Int, portions: Portions) -> Bool {
+  portions.for_stay == plan.is_due[job][stay.days.first..stay.days.last + 1].count(due => due)
+    and portions.spare >= 0
+    and (not comes_up(plan, stay, job)
+      or portions.spare * plan.class.jobs[job].rhythm.gap >= plan.class.reserve)
+}
+
+pub fn contents(plan: Plan, stay: Stay) -> List<Item> {
+  require 0 <= stay.days.first and stay.days.last < plan.class.calendar.is_open.size
+
+  // Nothing that any job uses is left out, or runs short.
+  claim every at, job in plan.class.jobs {
+    every supply in job.supplies {
+      any item in result {
+        item.job == at and item.supply == supply and is_enough(plan, stay, at, item.portions)
+      }
+    }
+  }
+
+  // There's one line for each time that a job lists a supply, even if two are alike.
+  claim result.map(item => item.supply) == plan.class.jobs.flat_map(job => job.supplies)
+
+  claim every item in result {
+    item.job < plan.class.jobs.size and is_enough(plan, stay, item.job, item.portions)
+  }
+
+  // A job has portions just if it comes up.
+  claim every item in result {
+    (item.portions.total() > 0) == comes_up(plan, stay, item.job)
+  }
+
+  var items = List<Item>()
+  for at, job in plan.class.jobs {
+    deadline = plan.next_deadline(at, stay.days.last)
+    portions =
+      count_portions(job.rhythm.gap, plan.is_due[at], stay.days, deadline, plan.class.reserve)
+    items.append(job.supplies.map(supply => Item { job: at, supply, portions }))
+  }
+
+  items
+}
+
+// A host packs the total, does the stay's jobs, and then goes on from each job's next deadline. The
+// first time that there's no portion left is after the reserve has ended.
+pub proof fn pack_outlasts_the_reserve(plan: Plan, stay: Stay) {
+  require 0 <= stay.days.first and stay.days.last < plan.class.calendar.is_open.size
+  claim every item in contents(plan, stay) {
+    used = plan.is_due[item.job][stay.days.first..stay.days.last + 1].count(due => due)
+    left = item.portions.total() - used
+    left >= 0
+      and plan.next_deadline(item.job, stay.days.last) + left * plan.class.jobs[item.job].rhythm.gap
+        > stay.days.last + plan.class.reserve
+  }
 }

@@ -2,10 +2,9 @@
 // that the program prints or writes is read from a Plan.
 
 import time { Date }
-import ./classroom { Classroom, Job, Quantity, Supply }
+import ./classroom { Classroom, Job }
 import ./diary { Adult, Dates, Diary, Task }
 import ./hosting { Keeper }
-import ./packs { Portions }
 import ./schedule
 import ./stays { Stay }
 import ./turns { Chore, Turn }
@@ -257,77 +256,6 @@ pub fn Plan.dates(self, stay: Stay) -> Dates {
 
 pub fn Plan.host_name(self, stay: Stay) -> Text? {
   stay.host.map(host => @class.families[host].name)
-}
-
-// One line of a packing list.
-pub data Item { job: Size, supply: Supply, portions: Portions }
-
-// How much of the supply all its portions come to.
-pub fn Item.amount(self) -> Quantity {
-  claim result.units == @supply.amount.units * (@portions.for_stay + @portions.spare)
-
-  Quantity(@supply.amount) * @portions.total()
-}
-
-// The job is due in the stay, or would be if the hamster stayed on through the reserve.
-spec fn comes_up(plan: Plan, stay: Stay, job: Int) -> Bool {
-  plan.is_due[job][stay.days.first..stay.days.last + 1].count(due => due) > 0
-    or plan.next_deadline(job, stay.days.last) <= stay.days.last + plan.class.reserve
-}
-
-spec fn is_enough(plan: Plan, stay: Stay, job: Int, portions: Portions) -> Bool {
-  portions.for_stay == plan.is_due[job][stay.days.first..stay.days.last + 1].count(due => due)
-    and portions.spare >= 0
-    and (not comes_up(plan, stay, job)
-      or portions.spare * plan.class.jobs[job].rhythm.gap >= plan.class.reserve)
-}
-
-pub fn Plan.pack(self, stay: Stay) -> List<Item> {
-  require 0 <= stay.days.first and stay.days.last < @class.calendar.is_open.size
-
-  // Nothing that any job uses is left out, or runs short.
-  claim every at, job in @class.jobs {
-    every supply in job.supplies {
-      any item in result {
-        item.job == at and item.supply == supply and is_enough(self, stay, at, item.portions)
-      }
-    }
-  }
-
-  // There's one line for each time that a job lists a supply, even if two are alike.
-  claim result.map(item => item.supply) == @class.jobs.flat_map(job => job.supplies)
-
-  claim every item in result {
-    item.job < @class.jobs.size and is_enough(self, stay, item.job, item.portions)
-  }
-
-  // A job has portions just if it comes up.
-  claim every item in result {
-    (item.portions.total() > 0) == comes_up(self, stay, item.job)
-  }
-
-  var items = List<Item>()
-  for at, job in @class.jobs {
-    deadline = @next_deadline(at, stay.days.last)
-    portions =
-      packs.count_portions(job.rhythm.gap, @is_due[at], stay.days, deadline, @class.reserve)
-    items.append(job.supplies.map(supply => Item { job: at, supply, portions }))
-  }
-
-  items
-}
-
-// A host packs the total, does the stay's jobs, and then goes on from each job's next deadline. The
-// first time that there's no portion left is after the reserve has ended.
-pub proof fn pack_outlasts_the_reserve(plan: Plan, stay: Stay) {
-  require 0 <= stay.days.first and stay.days.last < plan.class.calendar.is_open.size
-  claim every item in plan.pack(stay) {
-    used = plan.is_due[item.job][stay.days.first..stay.days.last + 1].count(due => due)
-    left = item.portions.total() - used
-    left >= 0
-      and plan.next_deadline(item.job, stay.days.last) + left * plan.class.jobs[item.job].rhythm.gap
-        > stay.days.last + plan.class.reserve
-  }
 }
 
 pub fn Plan.is_covered(self) -> Bool {

@@ -1,6 +1,8 @@
 import time { Date }
 import ./calendar { Calendar, Span, monday_to_friday }
+import ./classroom { Supply }
 import ./hosting { Family }
+import ./packs
 import ./schedule { Rhythm }
 import ./turns { Child }
 
@@ -59,7 +61,7 @@ test "every job in class that isn't for adults has exactly one turn" (sketch: Sk
 test "a host who keeps the hamster through the reserve never runs out" (sketch: Sketch) {
   plan = Plan(sketch.class())
   for stay in plan.stays {
-    pack = plan.pack(stay)
+    pack = packs.contents(plan, stay)
     expect pack.size == sketch.jobs.size
     for item in pack {
       rhythm = plan.class.jobs[item.job].rhythm
