@@ -4,7 +4,7 @@
 import markup
 import time { Date }
 import ./calendar { short_form }
-import ./classroom { Job, Quantity, Supply }
+import ./classroom { Job, Supply }
 import ./handovers { Handover }
 import ./hosting { Family }
 import ./packs { Item }
@@ -45,53 +45,17 @@ fn checklist(plan: Plan, stay: Stay) -> Html {
   "<table class='checklist'><thead><tr><th>Day</th>{headings}</tr></thead>\n{rows}</table>"
 }
 
-fn measure(amount: Quantity, unit: Str) -> Text {
-  number = amount.text().without_trailing_zeros()
-  if unit.is_empty() { number } else { "{number} {unit}" }
-}
-
-fn one_portion(supply: Supply) -> Text { measure(supply.amount, supply.unit) }
-
-const measures: List<Text> = [
-  "mg", "g", "gram", "kg", "oz", "ounce", "lb", "pound", "ml", "l", "litre", "liter", "fl oz",
-  "tsp", "teaspoon", "tbsp", "tablespoon", "cup", "scoop", "handful", "drop",
-]
-
-// Whether portions can be added up by multiplying their number. With any other words, that may give
-// too little, as for "1 lb 4 oz", or too much, as for "1 inch cube".
-fn is_measure(unit: Str) -> Bool {
-  name = unit.lower_ascii().replace(".", "")
-  measures.has(name.trim_prefix("heaped ").trim_prefix("level ").trim_suffix("s"))
-}
-
-fn portions(item: Item) -> Text { "{item.portions.total()} × {one_portion(item.supply)}" }
-
-fn in_all(item: Item) -> Text {
-  unit = item.supply.unit
-  if unit.is_empty() or is_measure(unit) { measure(item.amount(), unit) } else { portions(item) }
-}
-
 fn packing_row(plan: Plan, item: Item) -> Html {
   """
     <tr><td>{page.tick} {item.supply.name}<small>{plan.class.jobs[item.job].name}</small></td>
-    <td><b>{portions(item)}</b></td><td>{item.portions.for_stay}</td>
-    <td>{item.portions.spare}</td><td>{in_all(item)}</td></tr>
+    <td><b>{item.describe_portions()}</b></td><td>{item.portions.for_stay}</td>
+    <td>{item.portions.spare}</td><td>{item.in_all()}</td></tr>
 
     """
 }
 
-fn items_to_print(plan: Plan, stay: Stay) -> List<Item> {
-  require 0 <= stay.days.first and stay.days.last < plan.class.calendar.is_open.size
-
-  // A line of the pack is only left off the letter if it has no portions.
-  claim result
-    == packs.contents(plan, stay).filter(item => item.portions.for_stay + item.portions.spare > 0)
-
-  packs.contents(plan, stay).filter(item => item.portions.total() > 0)
-}
-
 fn packing_list(plan: Plan, stay: Stay) -> Html {
-  items = items_to_print(plan, stay)
+  items = packs.to_pack(plan, stay)
   if items.is_empty() and plan.class.equipment.is_empty() { return "<p>Nothing is needed.</p>" }
 
   equipment: List<Html> =
@@ -103,15 +67,8 @@ fn packing_list(plan: Plan, stay: Stay) -> Html {
     """
 }
 
-// The packing list in one line, without the equipment.
-pub fn pack_line(plan: Plan, stay: Stay) -> Text {
-  rows = items_to_print(plan, stay).map(item => "{item.supply.name}, {portions(item)}")
-  supplies = if rows.is_empty() { "no supplies" } else { rows.join("; ") }
-  "Pack for {plan.class.calendar.describe(stay.days)}: {supplies}."
-}
-
 fn portion_of(supply: Supply) -> Text {
-  "{one_portion(supply)} {if supply.unit.is_empty() { "×" } else { "of" }} {supply.name}"
+  "{packs.one_portion(supply)} {if supply.unit.is_empty() { "×" } else { "of" }} {supply.name}"
 }
 
 fn directions(job: Job) -> Text {

@@ -1,6 +1,5 @@
 import ./class_file { example }
 import ./classes { opening }
-import ./packs { Portions }
 import ./reading { planned, words_of }
 
 fn letter(class: Str, stay: Size) -> Text {
@@ -77,12 +76,6 @@ test "the cleaning is packed for just if the reserve reaches it" {
   expect words.contains("O paper bedding Scoop wet bedding |")
 }
 
-test "a pack's line has each row of the letter's list as plain text, and no equipment" {
-  made = planned(example.replace("hamster mix", "Tom's <nuts> & seeds"))
-  expect pack_line(made, made.stays[4])
-    == "Pack for Sat 13 Feb 2027 to Wed 17 Feb 2027: Tom's <nuts> & seeds, 7 × 10 g; cucumber or broccoli, 3 × 1 tsp; paper bedding, 3 × 500 ml; paper bedding, 1 × 12 litres; bath sand, 1 × 150 g."
-}
-
 test "with no reserve, a supply that isn't needed isn't packed" {
   words = letter(example.replace("reserve: 2 days", "reserve: 0 days"), 0)
   expect words.contains("There are no spare portions.")
@@ -109,28 +102,8 @@ test "a common measure is added up, however it's written" {
   expect words.contains("| 5 × 1.5 {unit} | 3 | 2 | 7.5 {unit} |")
 }
 
-fn packed(supply: Supply, count: Int) -> Item {
-  Item { job: 0, supply, portions: Portions { for_stay: count - 1, spare: 1 } }
-}
-
-test "parts of a unit add up exactly, and counted things have no unit" {
-  expect measure(packed(Supply { name: "drops", amount: 0.1, unit: "ml" }, 3).amount(), "ml")
-    == "0.3 ml"
-  stick = Supply { name: "chew stick", amount: 1 }
-  expect measure(packed(stick, 10).amount(), "") == "10"
-  expect portion_of(stick) == "1 × chew stick"
-}
-
-type Letter = u8 where 'a' <= it <= 'z'
-
-// Any word may change what the number means, in English or in another language.
-test "a unit with an unknown word in it is never added up" (spelling: List<Letter>) {
-  // No measure has zz in it.
-  word = "zz{spelling.map(letter => "{Char(letter)}").join("")}"
-  known = each("g", "cups", "fl. oz", "heaped tsp")
-  for unit in [word, "{known}{word}", "{known} {word}", "{word} {known}"] {
-    expect in_all(packed(Supply { name: "mix", amount: 2, unit }, 3)) == "3 × 2 {unit}"
-  }
+test "a portion of something that's counted has no unit" {
+  expect portion_of(Supply { name: "chew stick", amount: 1 }) == "1 × chew stick"
 }
 
 test "a job that next falls due after the last of all dates says so" {

@@ -16,6 +16,7 @@ import ./folder { Document }
 import ./letters
 import ./outline { Mistake }
 import ./overview
+import ./packs
 import ./plan { Plan }
 import ./revision { Notices, Refusal }
 import ./saved { Saved }
@@ -218,7 +219,7 @@ fn print(text: Str) {
 fn deliver(draft: Draft, output: Output) -> Outcome {
   if output.out is some(out) { write_pages(draft, out) }
   print(summary.text(draft.plan, draft.notices) + draft.to_do.map(line => "{line}\n").join(""))
-  if output.packs { print(summary.packs(draft.plan)) }
+  if output.packs { print(packs.lines(draft.plan)) }
   if draft.plan.is_covered() { :done } else { :uncovered }
 }
 

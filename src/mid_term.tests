@@ -5,6 +5,7 @@ import time
 import ./changes
 import ./charts
 import ./diary { Day }
+import ./packs
 import ./plan { Plan }
 import ./reading { pack_line_from, planned, revised, revision_of, words_in }
 import ./revision { Revision }
@@ -259,7 +260,7 @@ fn check_sheets(sketch: Sketch, before: Term, after: Term, from: Int) {
 // There's a line for each letter that's saved from the date, covered or not, and they agree.
 fn check_packs(term: Term, from: Int) {
   post = Saved(term.plan).diary.letters.filter(letter => letter.dates.first >= term.days[from].date)
-  expect summary.packs(term.plan)
+  expect packs.lines(term.plan)
     == post.map(letter => "{pack_line_from(words_in(letter.page))}\n").join("")
 }
 

@@ -1,4 +1,4 @@
-// What goes in the pack for a stay.
+// What goes in the pack for a stay, and how its amounts are written.
 
 import ./calendar { DayCount, Span }
 import ./classroom { Quantity, Supply }
@@ -39,7 +39,7 @@ fn count_portions(
 pub data Item { job: Size, supply: Supply, portions: Portions }
 
 // How much of the supply all its portions come to.
-pub fn Item.amount(self) -> Quantity {
+fn Item.amount(self) -> Quantity {
   claim result.units == @supply.amount.units * (@portions.for_stay + @portions.spare)
 
   Quantity(@supply.amount) * @portions.total()
@@ -105,3 +105,51 @@ pub proof fn pack_outlasts_the_reserve(plan: Plan, stay: Stay) {
         > stay.days.last + plan.class.reserve
   }
 }
+
+// Returns the items to list, both in the letter and under --packs.
+pub fn to_pack(plan: Plan, stay: Stay) -> List<Item> {
+  require 0 <= stay.days.first and stay.days.last < plan.class.calendar.is_open.size
+
+  // A line of the pack is only left off if it has no portions.
+  claim result
+    == contents(plan, stay).filter(item => item.portions.for_stay + item.portions.spare > 0)
+
+  contents(plan, stay).filter(item => item.portions.total() > 0)
+}
+
+fn measure(amount: Quantity, unit: Str) -> Text {
+  number = amount.text().without_trailing_zeros()
+  if unit.is_empty() { number } else { "{number} {unit}" }
+}
+
+pub fn one_portion(supply: Supply) -> Text { measure(supply.amount, supply.unit) }
+
+const measures: List<Text> = [
+  "mg", "g", "gram", "kg", "oz", "ounce", "lb", "pound", "ml", "l", "litre", "liter", "fl oz",
+  "tsp", "teaspoon", "tbsp", "tablespoon", "cup", "scoop", "handful", "drop",
+]
+
+// Whether portions can be added up by multiplying their number. With any other words, that may give
+// too little, as for "1 lb 4 oz", or too much, as for "1 inch cube".
+fn is_measure(unit: Str) -> Bool {
+  name = unit.lower_ascii().replace(".", "")
+  measures.has(name.trim_prefix("heaped ").trim_prefix("level ").trim_suffix("s"))
+}
+
+// Returns the count and size of the portions, such as "4 × 10 g".
+pub fn Item.describe_portions(self) -> Text { "{@portions.total()} × {one_portion(@supply)}" }
+
+pub fn Item.in_all(self) -> Text {
+  unit = @supply.unit
+  if unit.is_empty() or is_measure(unit) { measure(@amount(), unit) } else { @describe_portions() }
+}
+
+// The letter's packing list in one line, without the equipment.
+fn line(plan: Plan, stay: Stay) -> Text {
+  rows = to_pack(plan, stay).map(item => "{item.supply.name}, {item.describe_portions()}")
+  supplies = if rows.is_empty() { "no supplies" } else { rows.join("; ") }
+  "Pack for {plan.class.calendar.describe(stay.days)}: {supplies}."
+}
+
+// Returns a line for each stay's pack, except those in the past.
+pub fn lines(plan: Plan) -> Text { plan.stays.map(stay => "{line(plan, stay)}\n").join("") }

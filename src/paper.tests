@@ -5,6 +5,7 @@ import ./calendar { Span }
 import ./charts
 import ./letters
 import ./overview
+import ./packs
 import ./reading { pack_line_from, planned, words_of }
 import ./sketches { Days, Host, Job, Portion, Sketch }
 import ./summary
@@ -26,7 +27,7 @@ fn printed(sketch: Sketch) -> Paper {
     post: plan.stays.map(stay => words_of(letters.render(plan, stay))),
     index: words_of(overview.render(plan)),
     screen: summary.text(plan),
-    packs: summary.packs(plan).lines().map(line => "{line}"),
+    packs: packs.lines(plan).lines().map(line => "{line}"),
   }
 }
 

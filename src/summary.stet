@@ -5,7 +5,6 @@ import ./calendar { Span }
 import ./diary { Dates }
 import ./handovers
 import ./hosting { Family }
-import ./letters
 import ./plan { Plan }
 import ./revision { Notices }
 import ./stays { Stay }
@@ -145,11 +144,6 @@ pub fn warnings(plan: Plan, notices: Notices) -> List<Text> {
 pub fn closing(plan: Plan) -> Text {
   calendar = plan.class.calendar
   "{plan.class.teacher} has the school days. Nothing is arranged after {calendar.short_date(calendar.size() - 1)}."
-}
-
-// Returns a line for each stay's pack, except those in the past.
-pub fn packs(plan: Plan) -> Text {
-  plan.stays.map(stay => "{letters.pack_line(plan, stay)}\n").join("")
 }
 
 pub fn text(plan: Plan, notices: Notices = Notices {}) -> Text {
