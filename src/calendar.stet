@@ -115,7 +115,16 @@ pub fn Calendar.long_date(self, day: Int) -> Text {
   zone.format("%A %-d %B %Y", @date(day).start_of_day())
 }
 
-pub fn Calendar.describe(self, span: Span) -> Text {
-  if span.first == span.last { return @short_date(span.first) }
-  "{@short_date(span.first)} to {@short_date(span.last)}"
+// A Span by its real dates.
+pub data Dates { first: Date, last: Date }
+
+pub fn Dates.describe(self) -> Text {
+  if @first == @last { return short_form(@first) }
+  "{short_form(@first)} to {short_form(@last)}"
+}
+
+pub fn Dates.size(self) -> Int { time.days_between(@first, @last) + 1 }
+
+pub fn Calendar.dates(self, span: Span) -> Dates {
+  Dates { first: @date(span.first), last: @date(span.last) }
 }

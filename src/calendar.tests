@@ -25,8 +25,9 @@ test "a plan starts and ends on school days, in that order" {
 test "days have real dates, across a leap day" {
   calendar = Calendar(date("2028-02-28"), date("2028-03-01"), monday_to_friday, [])
   expect calendar.long_date(1) == "Tuesday 29 February 2028"
-  expect calendar.describe(Span { first: 1, last: 1 }) == "Tue 29 Feb 2028"
-  expect calendar.describe(Span { first: 0, last: 2 }) == "Mon 28 Feb 2028 to Wed 1 Mar 2028"
+  expect calendar.dates(Span { first: 1, last: 1 }).describe() == "Tue 29 Feb 2028"
+  expect calendar.dates(Span { first: 0, last: 2 }).describe()
+    == "Mon 28 Feb 2028 to Wed 1 Mar 2028"
 }
 
 expect time.days_between(date("0000-01-01"), date("9999-12-31")) == most_days

@@ -1,7 +1,8 @@
 // What the teacher has to do about the letters and charts that a revision has changed.
 
+import ./calendar { Dates }
 import ./charts
-import ./diary { Chart, Dates, Diary, Letter }
+import ./diary { Chart, Diary, Letter }
 import ./names { as_seen }
 
 // Whether both letters are to one host or to none, for the same days.

@@ -2,7 +2,7 @@
 // the class file has changed.
 
 import time { Date }
-import ./calendar { short_form }
+import ./calendar { Dates }
 import ./pictures { Picture }
 
 pub type Adult = teacher(Text) | host(Text) | nobody
@@ -11,15 +11,6 @@ pub type Adult = teacher(Text) | host(Text) | nobody
 pub data Task { job: Text, child: Text? }
 
 pub data Day { date: Date, adult: Adult, tasks: List<Task> }
-
-pub data Dates { first: Date, last: Date }
-
-pub fn Dates.describe(self) -> Text {
-  if @first == @last { return short_form(@first) }
-  "{short_form(@first)} to {short_form(@last)}"
-}
-
-pub fn Dates.size(self) -> Int { time.days_between(@first, @last) + 1 }
 
 // A job, as it heads a row of a chart.
 pub data Label { name: Text, picture: Picture }

@@ -126,7 +126,7 @@ pub fn render(plan: Plan, stay: Stay) -> Html {
   start = collection(plan, handovers.collection(plan, stay))
   end = handing_back(plan, handovers.handing_back(plan, stay))
   title = "{class.pet} is coming to stay"
-  dates = class.calendar.describe(stay.days)
+  dates = plan.dates(stay).describe()
   spares = if class.reserve == 0 {
     "There are no spare portions."
   } else {

@@ -148,7 +148,7 @@ pub fn Item.in_all(self) -> Text {
 fn line(plan: Plan, stay: Stay) -> Text {
   rows = to_pack(plan, stay).map(item => "{item.supply.name}, {item.describe_portions()}")
   supplies = if rows.is_empty() { "no supplies" } else { rows.join("; ") }
-  "Pack for {plan.class.calendar.describe(stay.days)}: {supplies}."
+  "Pack for {plan.dates(stay).describe()}: {supplies}."
 }
 
 // Returns a line for each stay's pack, except those in the past.

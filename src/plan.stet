@@ -2,8 +2,9 @@
 // that the program prints or writes is read from a Plan.
 
 import time { Date }
+import ./calendar { Dates }
 import ./classroom { Classroom, Job }
-import ./diary { Adult, Dates, Diary, Task }
+import ./diary { Adult, Diary, Task }
 import ./hosting { Keeper }
 import ./schedule
 import ./stays { Stay }
@@ -250,9 +251,7 @@ pub fn Plan.named_days(self) -> List<diary.Day> {
   })
 }
 
-pub fn Plan.dates(self, stay: Stay) -> Dates {
-  Dates { first: @class.calendar.date(stay.days.first), last: @class.calendar.date(stay.days.last) }
-}
+pub fn Plan.dates(self, stay: Stay) -> Dates { @class.calendar.dates(stay.days) }
 
 pub fn Plan.host_name(self, stay: Stay) -> Text? {
   stay.host.map(host => @class.families[host].name)

@@ -4,7 +4,7 @@
 import json { Json }
 import time { Date }
 import ./charts
-import ./diary { Dates, Diary, Letter }
+import ./diary { Diary, Letter }
 import ./letters
 import ./plan { Plan }
 import ./stays { Stay }

@@ -1,8 +1,7 @@
 // What the teacher needs to know about a plan, in words.
 
 import unicode
-import ./calendar { Span }
-import ./diary { Dates }
+import ./calendar { Dates, Span }
 import ./handovers
 import ./hosting { Family }
 import ./plan { Plan }
@@ -50,10 +49,10 @@ fn uncovered_warning(plan: Plan, stay: Stay) -> Text {
   when = if gaps == [stay.days] {
     "then"
   } else {
-    gaps.map(span => calendar.describe(span)).join(" or ")
+    gaps.map(span => calendar.dates(span).describe()).join(" or ")
   }
 
-  "UNCOVERED: {calendar.describe(stay.days)}. No host is free {when}."
+  "UNCOVERED: {plan.dates(stay).describe()}. No host is free {when}."
 }
 
 fn away_warning(plan: Plan, family: Family, day: Int, errand: Str) -> Text {
@@ -103,6 +102,7 @@ fn away_warnings(plan: Plan, stay: Stay) -> List<Text> {
 fn closed_warning(plan: Plan, span: Span) -> Text {
   past = plan.carryover.past.days
   dates = Dates { first: past[past.size + span.first].date, last: past[past.size + span.last].date }
+
   "NOT REVISED: {dates.describe()}. School is now closed then, and no host is arranged."
 }
 
