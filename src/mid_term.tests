@@ -10,7 +10,7 @@ import ./plan { Plan }
 import ./reading { pack_line_from, planned, revised, revision_of, words_in }
 import ./revision { Revision }
 import ./saved { Saved }
-import ./sketches { Count, Days, Excuses, Host, Job, Portion, Sketch }
+import ./sketches { Count, DayNumber, Days, Excuses, Host, Job, Portion, Sketch }
 import ./summary
 
 type Place = Int where 0 <= it <= 2
@@ -23,12 +23,12 @@ type Edit =
   | close(Days)
   | reopen
   | change_week([Bool; 7])
-  | move_end(sketches.Day)
+  | move_end(DayNumber)
   | change_job(Place, Job)
   | change_children(Excuses)
   | change_reserve(Count)
 
-type Step { edit_made: Edit, from: sketches.Day }
+type Step { edit_made: Edit, from: DayNumber }
 type Steps = List<Step> where 1 <= it.size <= 4
 
 fn edited(take sketch: Sketch, change: Edit) -> Sketch {

@@ -73,10 +73,10 @@ fn Paper.entry(self, day: Int) -> Entry {
   }
 }
 
-fn Paper.diary(self) -> List<Entry> { List.filled_by(@sketch.last_day() + 1, day => @entry(day)) }
+fn Paper.entries(self) -> List<Entry> { List.filled_by(@sketch.last_day() + 1, day => @entry(day)) }
 
-fn check_adults(sketch: Sketch, diary: [Entry]) {
-  for day, entry in diary {
+fn check_adults(sketch: Sketch, entries: [Entry]) {
+  for day, entry in entries {
     if sketch.is_open(day) {
       expect entry.adult == "Teacher"
       continue
@@ -84,7 +84,7 @@ fn check_adults(sketch: Sketch, diary: [Entry]) {
 
     var first = day, is_coverable = true
     while not sketch.is_open(first - 1) { first -= 1 }
-    for other in first..diary.size {
+    for other in first..entries.size {
       if sketch.is_open(other) { break }
       if not sketch.hosts.any(host => host.is_free(other)) { is_coverable = false }
     }
@@ -98,10 +98,10 @@ fn check_adults(sketch: Sketch, diary: [Entry]) {
   }
 }
 
-fn check_gaps(sketch: Sketch, diary: [Entry]) {
+fn check_gaps(sketch: Sketch, entries: [Entry]) {
   for at, job in sketch.jobs {
     var latest = job.last_done(), last_open = 0
-    for day, entry in diary {
+    for day, entry in entries {
       if sketch.is_open(day) { last_open = day }
       if entry.jobs[at] != "" {
         expect job.is_big or day - latest == job.gap()
@@ -114,8 +114,8 @@ fn check_gaps(sketch: Sketch, diary: [Entry]) {
   }
 }
 
-fn check_turns(sketch: Sketch, diary: [Entry]) {
-  for entry in diary.filter(entry => entry.letter is none) {
+fn check_turns(sketch: Sketch, entries: [Entry]) {
+  for entry in entries.filter(entry => entry.letter is none) {
     for at, job in sketch.jobs {
       var allowed = List<Text>()
       for child, excuses in sketch.is_excused {
@@ -129,7 +129,7 @@ fn check_turns(sketch: Sketch, diary: [Entry]) {
 
   turns = List.filled_by(
     sketch.is_excused.size,
-    child => diary.sum(entry => entry.jobs.count(cell => cell == "Child{child} O")),
+    child => entries.sum(entry => entry.jobs.count(cell => cell == "Child{child} O")),
   )
   for a, excuses in sketch.is_excused {
     for b, others in sketch.is_excused {
@@ -141,18 +141,18 @@ fn check_turns(sketch: Sketch, diary: [Entry]) {
 }
 
 // The day on which a job is next done, if the stay runs over.
-fn overrun_day(sketch: Sketch, diary: [Entry], stay: Span, at: Size) -> Int {
+fn overrun_day(sketch: Sketch, entries: [Entry], stay: Span, at: Size) -> Int {
   job = sketch.jobs[at]
   latest =
-    diary[..stay.last + 1].find_last_where(entry => entry.jobs[at] != "") else job.last_done()
+    entries[..stay.last + 1].find_last_where(entry => entry.jobs[at] != "") else job.last_done()
   latest + job.gap()
 }
 
-fn check_pack(sketch: Sketch, diary: [Entry], letter: Str, stay: Span) {
+fn check_pack(sketch: Sketch, entries: [Entry], letter: Str, stay: Span) {
   var expected = List<Text>()
   for at, job in sketch.jobs {
-    due = diary[stay.first..stay.last + 1].count(entry => entry.jobs[at] == "O")
-    if due == 0 and overrun_day(sketch, diary, stay, at) - stay.last > sketch.reserve { continue }
+    due = entries[stay.first..stay.last + 1].count(entry => entry.jobs[at] == "O")
+    if due == 0 and overrun_day(sketch, entries, stay, at) - stay.last > sketch.reserve { continue }
     spare = (sketch.reserve + job.gap() - 1) / job.gap()
     total = due + spare
     for portion in job.uses {
@@ -167,11 +167,11 @@ fn check_pack(sketch: Sketch, diary: [Entry], letter: Str, stay: Span) {
 }
 
 // Returns the runs of closed days with one adult.
-fn stays_in(diary: [Entry]) -> List<Span> {
+fn stays_in(entries: [Entry]) -> List<Span> {
   var stays = List<Span>(), first = 0
-  for day in 1..diary.size {
-    if diary[day].adult == diary[first].adult { continue }
-    if diary[first].adult != "Teacher" { stays.push(Span { first, last: day - 1 }) }
+  for day in 1..entries.size {
+    if entries[day].adult == entries[first].adult { continue }
+    if entries[first].adult != "Teacher" { stays.push(Span { first, last: day - 1 }) }
     first = day
   }
 
@@ -181,17 +181,17 @@ fn stays_in(diary: [Entry]) -> List<Span> {
 // Each stay goes to the host who could keep the hamster longest. Ties go to the one who is away on
 // fewer of the days beside it, then who has hosted least, then who offered least, and then by
 // order.
-fn check_choice(sketch: Sketch, diary: [Entry], stay: Span) {
-  chosen = diary[stay.first].adult
+fn check_choice(sketch: Sketch, entries: [Entry], stay: Span) {
+  chosen = entries[stay.first].adult
   if chosen == "UNCOVERED" { return }
 
-  closed = List.filled_by(diary.size, day => day).filter(day => not sketch.is_open(day))
+  closed = List.filled_by(entries.size, day => day).filter(day => not sketch.is_open(day))
   var ranking = List<(Int, Int, Int, Int, Text)>()
   for at, host in sketch.hosts {
     var end = stay.first
     while closed.has(end) and host.is_free(end) { end += 1 }
     clashes = [stay.first - 1, end].count(day => host.is_away(day))
-    hosted = diary[..stay.first].count(entry => entry.adult == "Host{at}")
+    hosted = entries[..stay.first].count(entry => entry.adult == "Host{at}")
     ranking.push((-end, clashes, hosted, closed.count(day => host.is_free(day)), "Host{at}"))
   }
 
@@ -203,27 +203,27 @@ fn check_choice(sketch: Sketch, diary: [Entry], stay: Span) {
 fn with_contact(host: Str) -> Text { "{host} (555-{host.trim_prefix("Host")})" }
 
 // When two families meet, if `last` is the first one's last day.
-fn meeting(sketch: Sketch, diary: [Entry], last: Int) -> Text {
-  if sketch.host_called(diary[last + 1].adult).is_away(last) {
+fn meeting(sketch: Sketch, entries: [Entry], last: Int) -> Text {
+  if sketch.host_called(entries[last + 1].adult).is_away(last) {
     "{sketch.long_date(last + 1)}, in the morning"
   } else {
     "{sketch.long_date(last)}, in the evening"
   }
 }
 
-fn check_handovers(sketch: Sketch, diary: [Entry], letter: Str, stay: Span) {
+fn check_handovers(sketch: Sketch, entries: [Entry], letter: Str, stay: Span) {
   eve = stay.first - 1
   collection = if sketch.is_open(eve) {
     "Collect on {sketch.long_date(eve)}, from school at the end of the day."
   } else {
-    "Collect on {meeting(sketch, diary, eve)}, from {with_contact(diary[eve].adult)}."
+    "Collect on {meeting(sketch, entries, eve)}, from {with_contact(entries[eve].adult)}."
   }
 
   next = stay.last + 1
   handing_back = if sketch.is_open(next) {
     "Return on {sketch.long_date(next)}, to school in the morning,"
   } else {
-    "Hand over on {meeting(sketch, diary, stay.last)}, to {with_contact(diary[next].adult)}."
+    "Hand over on {meeting(sketch, entries, stay.last)}, to {with_contact(entries[next].adult)}."
   }
 
   lines = letter.lines()
@@ -233,11 +233,11 @@ fn check_handovers(sketch: Sketch, diary: [Entry], letter: Str, stay: Span) {
   )
 }
 
-fn check_overrun(sketch: Sketch, diary: [Entry], letter: Str, stay: Span) {
+fn check_overrun(sketch: Sketch, entries: [Entry], letter: Str, stay: Span) {
   guide =
     letter.cut_text("If the stay runs over |\n").1 else panic("a letter has a guide to the jobs")
   for at, job in sketch.jobs {
-    next = overrun_day(sketch, diary, stay, at)
+    next = overrun_day(sketch, entries, stay, at)
     how_often = if job.gap() == 1 { "day" } else { "{job.gap()} days" }
     row = cells(guide.lines()[at])
     expect row[0] == "Job{at}"
@@ -248,12 +248,12 @@ fn check_overrun(sketch: Sketch, diary: [Entry], letter: Str, stay: Span) {
 }
 
 // The class is told what the hosts were told, for the closed days of each week with school.
-fn check_closed_days_on_charts(paper: Paper, diary: [Entry]) {
-  for day, entry in diary {
+fn check_closed_days_on_charts(paper: Paper, entries: [Entry]) {
+  for day, entry in entries {
     if entry.letter is none { continue }
     monday = day - paper.sketch.weekday(day)
     has_chart =
-      diary[max(monday, 0)..min(monday + 7, diary.size)].any(other => other.letter is none)
+      entries[max(monday, 0)..min(monday + 7, entries.size)].any(other => other.letter is none)
     mark = if entry.adult == "UNCOVERED" { "Who?" } else { "at home" }
     jobs: List<Text> = entry.jobs.map(cell => cell.replace("O", mark))
     expect paper.chart_column(day) == if has_chart { some([entry.adult] + jobs) } else { none }
@@ -261,11 +261,11 @@ fn check_closed_days_on_charts(paper: Paper, diary: [Entry]) {
 }
 
 // The teacher is shown every stay, and warned of just those that have no host.
-fn check_teachers_lists(paper: Paper, diary: [Entry], stays: [Span]) {
+fn check_teachers_lists(paper: Paper, entries: [Entry], stays: [Span]) {
   var index_rows = "", screen_rows = List<Text>(), warnings = List<Text>()
   for stay in stays {
     dates = paper.sketch.span(stay.first, stay.last)
-    adult = diary[stay.first].adult
+    adult = entries[stay.first].adult
     index_rows.add("{dates} | {adult} | Letter and pack |\n")
     screen_rows.push("{dates} {stay.size()} {adult}")
     if adult == "UNCOVERED" { warnings.push("UNCOVERED: {dates}") }
@@ -279,7 +279,7 @@ fn check_teachers_lists(paper: Paper, diary: [Entry], stays: [Span]) {
     expect flagged.map(line => "{line.cut('.').0}") == warnings
     for at, job in paper.sketch.jobs {
       expect words.contains("No child may do \"Job{at}\"")
-        == (not job.is_for_adults and diary.any(entry => entry.jobs[at] == "Teacher O"))
+        == (not job.is_for_adults and entries.any(entry => entry.jobs[at] == "Teacher O"))
     }
   }
 }
@@ -319,11 +319,11 @@ fn check_trips(paper: Paper) {
   }
 }
 
-fn check_turn_table(paper: Paper, diary: [Entry]) {
+fn check_turn_table(paper: Paper, entries: [Entry]) {
   for child, excuses in paper.sketch.is_excused {
     var row = "\nChild{child} |", total = 0
     for at, job in paper.sketch.jobs {
-      count = diary.count(entry => entry.jobs[at] == "Child{child} O")
+      count = entries.count(entry => entry.jobs[at] == "Child{child} O")
       total += count
       if not job.is_for_adults {
         row.add(if excuses[at] { " excused |" } else { " {count} |" })
@@ -336,26 +336,26 @@ fn check_turn_table(paper: Paper, diary: [Entry]) {
 
 fn check(sketch: Sketch) {
   paper = printed(sketch)
-  diary = paper.diary()
-  check_adults(sketch, diary)
-  check_gaps(sketch, diary)
-  check_turns(sketch, diary)
-  check_turn_table(paper, diary)
-  check_closed_days_on_charts(paper, diary)
+  entries = paper.entries()
+  check_adults(sketch, entries)
+  check_gaps(sketch, entries)
+  check_turns(sketch, entries)
+  check_turn_table(paper, entries)
+  check_closed_days_on_charts(paper, entries)
   check_trips(paper)
 
-  stays = stays_in(diary)
-  check_teachers_lists(paper, diary, stays)
+  stays = stays_in(entries)
+  check_teachers_lists(paper, entries, stays)
   expect paper.post.size == stays.size
   expect paper.packs == paper.post.map(letter => pack_line_from(letter))
   for at, stay in stays {
     letter = paper.post[at]
-    days = diary[stay.first..stay.last + 1]
+    days = entries[stay.first..stay.last + 1]
     expect days.all(entry => entry.letter == at)
-    check_choice(sketch, diary, stay)
-    check_pack(sketch, diary, letter, stay)
-    check_handovers(sketch, diary, letter, stay)
-    check_overrun(sketch, diary, letter, stay)
+    check_choice(sketch, entries, stay)
+    check_pack(sketch, entries, letter, stay)
+    check_handovers(sketch, entries, letter, stay)
+    check_overrun(sketch, entries, letter, stay)
   }
 }
 

@@ -6,24 +6,25 @@ import ./packs
 import ./schedule { Rhythm }
 import ./turns { Child }
 
-type Day = Int where 1 <= it <= 27
+type InnerDay = Int where 1 <= it <= 27  // Neither the first day nor the last.
 type Length = Int where 0 <= it <= 9
 type JobNumber = Int where 0 <= it <= 3
-type Days { first: Day, more: Length }
-type JobSketch { slack: Length, waited: Length, is_big: Bool, is_for_adults: Bool }
+type Absence { first: InnerDay, more: Length }
+type BareJob { slack: Length, waited: Length, is_big: Bool, is_for_adults: Bool }
 
-// A class for the four weeks and a day from Monday 11 January 2027.
-type Sketch {
-  closed: List<Days>,
+// A class for the four weeks and a day from Monday 11 January 2027. It needs no class file, so
+// unlike a Sketch it can have any number of jobs, children and hosts.
+type BareClass {
+  closed: List<Absence>,
   reserve: Length,
-  jobs: List<JobSketch>,
+  jobs: List<BareJob>,
   excuses: List<List<JobNumber>>,
-  away: List<List<Days>>,
+  away: List<List<Absence>>,
 }
 
-fn Days.span(self) -> Span { Span { first: @first, last: min(@first + @more, 27) } }
+fn Absence.span(self) -> Span { Span { first: @first, last: min(@first + @more, 27) } }
 
-fn Sketch.class(self) -> Classroom {
+fn BareClass.classroom(self) -> Classroom {
   first = Date { year: 2027, month: 1, day: 11 }
   last = Date { year: 2027, month: 2, day: 8 }
   Classroom {
@@ -46,27 +47,26 @@ fn Sketch.class(self) -> Classroom {
   }
 }
 
-test "every job in class that isn't for adults has exactly one turn" (sketch: Sketch) {
-  plan = Plan(sketch.class())
+test "every job in class that isn't for adults has exactly one turn" (bare: BareClass) {
+  plan = Plan(bare.classroom())
   for job, days in plan.is_due {
     for day, is_due in days {
-      needs_child =
-        is_due and plan.class.calendar.is_open[day] and not sketch.jobs[job].is_for_adults
+      needs_child = is_due and plan.class.calendar.is_open[day] and not bare.jobs[job].is_for_adults
       expect plan.turns.count(turn => turn.chore == Chore { day, job })
         == if needs_child { 1 } else { 0 }
     }
   }
 }
 
-test "a host who keeps the hamster through the reserve never runs out" (sketch: Sketch) {
-  plan = Plan(sketch.class())
+test "a host who keeps the hamster through the reserve never runs out" (bare: BareClass) {
+  plan = Plan(bare.classroom())
   for stay in plan.stays {
     pack = packs.contents(plan, stay)
-    expect pack.size == sketch.jobs.size
+    expect pack.size == bare.jobs.size
     for item in pack {
       rhythm = plan.class.jobs[item.job].rhythm
       var left = item.portions.total(), latest = rhythm.last_done
-      for day in 0..=stay.days.last + sketch.reserve {
+      for day in 0..=stay.days.last + bare.reserve {
         is_done = if day <= stay.days.last {
           plan.is_due[item.job][day]
         } else {
@@ -86,11 +86,11 @@ test "a host who keeps the hamster through the reserve never runs out" (sketch: 
 }
 
 test "a child isn't given a second job because the excused child's was taken first" {
-  daily = JobSketch { slack: 0, waited: 0, is_big: false, is_for_adults: false }
-  sketch = Sketch { closed: [], reserve: 0, jobs: [daily, daily], excuses: [[], [1]], away: [] }
+  daily = BareJob { slack: 0, waited: 0, is_big: false, is_for_adults: false }
+  bare = BareClass { closed: [], reserve: 0, jobs: [daily, daily], excuses: [[], [1]], away: [] }
 
   // The second child may only do job 0, so job 1 has to be the first child's only job each day.
-  for turn in Plan(sketch.class()).turns {
+  for turn in Plan(bare.classroom()).turns {
     expect turn.child == if turn.chore.job == 0 { 1 } else { 0 }
   }
 }

@@ -8,11 +8,11 @@ import zone
 const longest = 28
 
 pub type Start = Int where 0 <= it <= 3000
-pub type Day = Int where 0 <= it <= longest
+pub type DayNumber = Int where 0 <= it <= longest
 pub type Count = Int where 0 <= it <= 8
 pub type Hundredths = Int where 1 <= it <= 100_000_000
 
-pub data Days { first: Day, more: Count }
+pub data Days { first: DayNumber, more: Count }
 
 pub table Unit | suffix: Str {
   grams        | " g"
@@ -32,7 +32,7 @@ pub type Excuses = List<[Bool; 3]> where it.size <= 4
 
 pub data Sketch {
   start: Start,  // In days after Monday 11 January 2027.
-  shorter_by: Day,
+  shorter_by: DayNumber,
   week: [Bool; 7]?,  // From Monday. If it's none, the file leaves the week out.
   closed: List<Days>,
   reserve: Count,
