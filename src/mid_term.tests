@@ -10,7 +10,9 @@ import ./plan { Plan }
 import ./reading { pack_line_from, planned, revised, revision_of, words_in }
 import ./revision { Revision }
 import ./saved { Saved }
-import ./sketches { Count, DayNumber, Days, Excuses, Host, Job, Portion, Sketch }
+import ./sketches {
+  Count, DayNumber, Days, Excuses, Holiday, Host, Job, Sketch, plain_job, with_long_weekend,
+}
 import ./summary
 
 type Place = Int where 0 <= it <= 2
@@ -20,7 +22,7 @@ type Edit =
   | change_offers([List<Days>; 3])
   | add_host
   | drop_host
-  | close(Days)
+  | close(Holiday)
   | reopen
   | change_week([Bool; 7])
   | move_end(DayNumber)
@@ -333,21 +335,16 @@ test "revisions keep the rules" (sketch: Sketch, steps: Steps) {
 
 // Four weeks from a Monday, with a long weekend that two families share.
 fn ordinary_class() -> Sketch {
-  uses: List<Portion> = [Portion { hundredths: 750, unit: :grams }]
-  daily = Job { waited: none, slack: 0, is_big: false, is_for_adults: false, uses }
+  jobs = [plain_job(1), plain_job(3, is_big: true), plain_job(7, is_big: true)]
+  hosts: List<Host> = [
+    Host { free: [], away: [Days { first: 20, more: 1 }] },
+    Host { free: [], away: [Days { first: 18, more: 1 }] },
+    Host { free: [Days { first: 5, more: 8 }], away: [] },
+  ]
+
   Sketch {
-    start: 0,
-    shorter_by: 0,
-    week: none,
-    closed: [Days { first: 17, more: 3 }],
-    reserve: 2,
-    jobs: [daily, Job { ..daily, slack: 2, is_big: true }, Job { ..daily, slack: 6, is_big: true }],
+    ..with_long_weekend(friday: 18, last_day: 28, jobs: jobs, hosts: hosts),
     is_excused: [[false, false, false], [true, false, false], [false, false, false]],
-    hosts: [
-      Host { free: [], away: [Days { first: 20, more: 1 }] },
-      Host { free: [], away: [Days { first: 18, more: 1 }] },
-      Host { free: [Days { first: 5, more: 8 }], away: [] },
-    ],
   }
 }
 
@@ -359,7 +356,7 @@ test "revisions of an ordinary class keep the rules" (steps: Steps) {
 
 test "the rules are kept whichever day a family cancels, or school closes" {
   set_time_limit(120s)
-  for first in 2..27 {
+  for first in 2..=27 {
     days = Days { first, more: 0 }
     for edit_made in [Edit.cancel(0, days), :cancel(1, days), :cancel(2, days), :close(days)] {
       check(ordinary_class(), [Step { edit_made, from: 9 }])
@@ -382,7 +379,7 @@ test "the rules are kept whichever families lose some or all of their free lines
 test "the rules are kept whichever days close before the date, or across it" {
   set_time_limit(120s)
   check(ordinary_class(), [
-    Step { edit_made: :close(Days { first: each(9..25), more: each(0, 3) }), from: 24 },
+    Step { edit_made: :close(Days { first: each(10..=25), more: each(0, 3) }), from: 24 },
     Step { edit_made: :change_offers([[], [], []]), from: 28 },
   ])
 }

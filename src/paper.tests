@@ -7,7 +7,7 @@ import ./letters
 import ./overview
 import ./packs
 import ./reading { pack_line_from, planned, words_of }
-import ./sketches { Days, Host, Job, Portion, Sketch }
+import ./sketches { Days, Host, Sketch, plain_job, with_long_weekend }
 import ./summary
 
 type Paper {
@@ -369,18 +369,8 @@ fn days_in(pattern: Int) -> List<Days> {
 }
 
 fn long_weekend(hosts: List<Host>) -> Sketch {
-  uses: List<Portion> = [Portion { hundredths: 750, unit: :grams }]
-  daily = Job { waited: none, slack: 0, is_big: false, is_for_adults: false, uses }
-  Sketch {
-    start: 0,
-    shorter_by: 20,
-    week: none,
-    closed: [Days { first: 3, more: 3 }],
-    reserve: 2,
-    jobs: [daily, Job { ..daily, slack: 1 }, Job { ..daily, slack: 2, is_big: true }],
-    is_excused: [],
-    hosts,
-  }
+  jobs = [plain_job(1), plain_job(2), plain_job(3, is_big: true)]
+  with_long_weekend(friday: 4, last_day: 8, jobs: jobs, hosts: hosts)
 }
 
 // Generated classes seldom have a handover.

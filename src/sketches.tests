@@ -14,6 +14,9 @@ pub type Hundredths = Int where 1 <= it <= 100_000_000
 
 pub data Days { first: DayNumber, more: Count }
 
+// A plan has to start on a school day.
+pub type Holiday = Days where it.first > 0
+
 pub table Unit | suffix: Str {
   grams        | " g"
   spoons       | " heaped tsp"
@@ -34,11 +37,36 @@ pub data Sketch {
   start: Start,  // In days after Monday 11 January 2027.
   shorter_by: DayNumber,
   week: [Bool; 7]?,  // From Monday. If it's none, the file leaves the week out.
-  closed: List<Days>,
+  closed: List<Holiday>,
   reserve: Count,
   jobs: [Job; 3],
   is_excused: Excuses,  // By child, and then by job.
   hosts: Hosts,
+}
+
+// A job with no `last done`, that uses 7.5 g each time.
+pub fn plain_job(gap: Int, is_big: Bool = false) -> Job {
+  uses: List<Portion> = [Portion { hundredths: 750, unit: :grams }]
+  Job { waited: none, slack: gap - 1, is_big, is_for_adults: false, uses }
+}
+
+// A class with no children that starts on a Monday, and has Friday to Monday off from day `friday`.
+pub fn with_long_weekend(
+  friday: DayNumber,
+  last_day: DayNumber,
+  take jobs: [Job; 3],
+  take hosts: Hosts,
+) -> Sketch {
+  Sketch {
+    start: 0,
+    shorter_by: longest - last_day,
+    week: none,
+    closed: [Days { first: friday, more: 3 }],
+    reserve: 2,
+    jobs,
+    is_excused: [],
+    hosts,
+  }
 }
 
 fn includes(ranges: [Days], day: Int) -> Bool {
@@ -89,13 +117,8 @@ fn Sketch.is_in_week(self, weekday: Int) -> Bool {
   weekday == @weekday(0) or if @week is some(days) { days[weekday] } else { weekday < 5 }
 }
 
-// The closed days come a day later than they were drawn, so the first day is never one of them.
-fn Sketch.holidays(self) -> List<Days> {
-  @closed.map(days => Days { first: min(days.first + 1, longest), more: days.more })
-}
-
 pub fn Sketch.is_open(self, day: Int) -> Bool {
-  @is_in_week(@weekday(day)) and not includes(@holidays(), day)
+  @is_in_week(@weekday(day)) and not includes(@closed, day)
 }
 
 pub fn Sketch.last_day(self) -> Int {
@@ -129,7 +152,7 @@ pub fn Sketch.file(self) -> Text {
     text.add("school days: {names.join(", ")}\n")
   }
 
-  text.add(@lines("closed", @holidays()))
+  text.add(@lines("closed", @closed))
   for at, job in @jobs {
     text.add("job: Job{at}\n gap: {job.gap()} days\n")
     text.add(
