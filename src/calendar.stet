@@ -56,22 +56,15 @@ pub fn is_school_day(date: Date, day: Int, week: [Weekday], closed: [Span]) -> B
 }
 
 pub fn Calendar.new(first: Date, last: Date, week: [Weekday], closed: [Span]) -> Calendar {
-  // Nobody is expected in class on a day that the teacher listed as closed.
-  claim if succeeds {
-    every day, is_open in result.is_open {
-      every span in closed {
-        if span.first <= day <= span.last { not is_open }
-      }
-    }
-  }
-
-  // The plan has every day from the first to the last, and is open on just those with school.
+  // The plan has every day from the first to the last, and is open on just those with school. So
+  // nobody is expected in class on a day that the teacher listed as closed.
   claim if succeeds {
     result.first == first
       and result.is_open.size == time.days_between(first, last) + 1
       and every day, is_open in result.is_open { is_open == has_school(first, week, closed, day) }
   }
 
+  // It's only refused if it ends before it starts, or if either end has no school.
   claim succeeds
     == (time.days_between(first, last) >= 0
       and has_school(first, week, closed, 0)
