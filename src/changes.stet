@@ -56,7 +56,8 @@ spec fn is_needed(change: Change, before: Diary, after: Diary) -> Bool {
 
 // Returns the changes kind by kind, each in date order.
 pub fn between(before: Diary, after: Diary) -> List<Change> {
-  // Each letter and chart that changed is listed, except an uncovered stay's letter that has gone.
+  // What changed: each letter and chart that changed is listed, except an uncovered stay's letter
+  // that has gone.
   claim every letter in before.letters {
     if letter.host is some(host) and not has_stay(after, letter) {
       result.has(:withdraw(host, letter.dates))

@@ -33,6 +33,7 @@ fn with_former_jobs(take jobs: List<Label>, saved: [Label]) -> List<Label> {
 // Returns a chart for each week that has a school day. Each is Monday to Sunday, cut short at the
 // plan's ends.
 pub fn list(plan: Plan) -> List<Chart> {
+  // The past: a chart that ends before day 0 is listed as it was saved.
   claim every chart in plan.carryover.past.charts {
     chart.dates().last >= plan.class.calendar.first or result.has(chart)
   }

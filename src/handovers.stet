@@ -24,8 +24,8 @@ pub fn collection(plan: Plan, stay: Stay) -> Handover {
     some(family) => plan.keepers[stay.days.first - 1] == :host(family)
   }
 
-  // Nobody has to collect from another family on a day when they're away. They only wait for the
-  // morning if they're away the evening before.
+  // Away days: nobody has to collect from another family on a day when they're away. They only wait
+  // for the morning if they're away the evening before.
   claim if result.family is not none and stay.host is some(host) {
     not plan.class.families[host].is_away(result.day)
       and (result.time is :evening or plan.class.families[host].is_away(result.day - 1))
@@ -62,8 +62,8 @@ pub fn handing_back(plan: Plan, stay: Stay) -> Handover {
   }
 }
 
-// A host who is told to hand over is expected: the other family's letter names them and the same
-// day and time. The same goes for a host who is told to collect from a family.
+// Handovers: a host who is told to hand over is expected. The other family's letter names them and
+// the same day and time. The same goes for a host who is told to collect from a family.
 pub proof fn letters_agree(plan: Plan, stay: Stay) {
   require plan.stays.has(stay)
   claim if handing_back(plan, stay).family is some(family) {

@@ -146,14 +146,14 @@ fn documents(draft: Draft, record: Saved) -> List<Document> {
   claim result.size == fixed.size + past_letters.size + made.stays.size
   claim every at, name in fixed { result[at].name == name }
 
-  // Each stay's letter is saved under the date on which the stay starts.
+  // Stays: each one's letter is saved under the date on which the stay starts.
   claim every at, stay in made.stays {
     page = result[fixed.size + past_letters.size + at]
     page.name == folder.letter_name(made.class.calendar.date(stay.days.first))
       and page.contents == letters.render(made, stay).text()
   }
 
-  // A past letter is saved again word for word.
+  // The past: each of its letters is saved again word for word.
   claim every at, letter in past_letters {
     result[fixed.size + at].name == folder.letter_name(letter.dates.first)
       and result[fixed.size + at].contents == letter.page

@@ -61,7 +61,7 @@ spec fn is_enough(plan: Plan, stay: Stay, job: Int, portions: Portions) -> Bool 
 pub fn contents(plan: Plan, stay: Stay) -> List<Item> {
   require 0 <= stay.days.first and stay.days.last < plan.class.calendar.is_open.size
 
-  // Nothing that any job uses is left out, or runs short.
+  // Packs: nothing that any job uses is left out, or runs short.
   claim every at, job in plan.class.jobs {
     every supply in job.supplies {
       any item in result {
@@ -93,8 +93,8 @@ pub fn contents(plan: Plan, stay: Stay) -> List<Item> {
   items
 }
 
-// A host packs the total, does the stay's jobs, and then goes on from each job's next deadline. The
-// first time that there's no portion left is after the reserve has ended.
+// Packs: a host packs the total, does the stay's jobs, and then goes on from each job's next
+// deadline. The first time that there's no portion left is after the reserve has ended.
 pub proof fn pack_outlasts_the_reserve(plan: Plan, stay: Stay) {
   require 0 <= stay.days.first and stay.days.last < plan.class.calendar.is_open.size
   claim every item in contents(plan, stay) {

@@ -1,5 +1,14 @@
-// Puts the parts of a plan together. The claims on Plan are the rules in NOTES.md, and everything
-// that the program prints or writes is read from a Plan.
+// Puts the parts of a plan together. The charts, letters and packs are all read from a Plan.
+//
+// Each claim on Plan starts with the name of the rule in NOTES.md that it keeps. The other rules
+// are claimed where their work is done:
+// - Packs, in packs.stet
+// - Handovers, in handovers.stet
+// - Away days, in summary.stet
+// - The past, in revision.stet, saved.stet, charts.stet and main.stet
+// - Newly closed days, in revision.stet and summary.stet
+// - What changed, in changes.stet
+// The rule on comments has no claim, and is tested in class_file.tests.
 
 import time { Date }
 import ./calendar { Dates }
@@ -26,13 +35,18 @@ pub type Plan {
   pub readonly keepers: List<Keeper>,  // By day.
   pub readonly stays: List<Stay>,
 }
+  // Gaps: no job waits too long, and a big cleaning only goes to a host if it has to.
   claim is_scheduled(@class.jobs, @class.calendar.is_open, @is_due)
+
+  // Turns: none goes to an excused child, or to the teacher if a child may do it.
   claim turns.respects_excuses(@class.children, @turns)
-  claim turns.is_as_saved(@carryover.turns, @turns)
-    or turns.is_fair(@class.children, @carryover.turns.past, @turns)
+
+  // Turns: each is for a job that's due in class, and isn't for adults.
   claim every turn in @turns {
     is_for_a_child(@class.jobs, @class.calendar.is_open, @is_due, turn.chore.day, turn.chore.job)
   }
+
+  // Turns: every such job has one.
   claim every job in 0..@class.jobs.size {
     every day in 0..@class.calendar.is_open.size {
       if is_for_a_child(@class.jobs, @class.calendar.is_open, @is_due, day, job) {
@@ -40,15 +54,36 @@ pub type Plan {
       }
     }
   }
+
+  // Turns: no job has two on one day, and they're in date order.
   claim every later, turn in @turns {
     every earlier in 0..later { may_precede(@turns[earlier].chore, turn.chore) }
   }
+
+  // Fairness: the turns are shared evenly, unless a revision left them all as they were saved.
+  claim turns.is_as_saved(@carryover.turns, @turns)
+    or turns.is_fair(@class.children, @carryover.turns.past, @turns)
+
+  // Adults: the teacher has the school days, and any other day has a host who offered it, or is
+  // uncovered.
   claim hosting.is_arranged(@class.families, @class.calendar.is_open, @keepers)
+
+  // Adults: a break is never covered in part.
   claim hosting.strands_no_host(@keepers)
+
+  // Adults: a break is only uncovered if no family is free on one of its days.
   claim hosting.covers_all_it_can(@class.families, @keepers)
+
+  // Stays: each is a whole run of days with one host, or with none.
   claim every stay in @stays { stays.is_whole(stay, @keepers) }
+
+  // Stays: every closed day is in one.
   claim every day, is_open in @class.calendar.is_open { is_open or stays.is_in_a_stay(@stays, day) }
+
+  // Stays: no day is in two, and they're in date order.
   claim stays.is_in_order(@stays)
+
+  // Clashes: no other family could take a stay with fewer, unless a revision kept its break.
   claim every stay in @stays {
     if stay.host is some(host) {
       hosting.has_fewest_clashes(@class.families, host, stay.days.first, stay.days.last)
@@ -57,6 +92,8 @@ pub type Plan {
         )
     }
   }
+
+  // Kept breaks: one that still works has its saved hosts.
   claim hosting.keeps_what_works(
     @class.families, @class.calendar.is_open, @carryover.hosts, @keepers,
   )
@@ -165,7 +202,7 @@ pub fn Plan.new(take class: Classroom) -> Plan {
   claim never panics
   claim terminates
 
-  // A plan that starts afresh keeps nothing, so these two rules have no exception.
+  // Fairness and Clashes: a plan that starts afresh keeps nothing, so they have no exception.
   claim turns.is_fair(result.class.children, [], result.turns)
   claim every stay in result.stays {
     if stay.host is some(host) {

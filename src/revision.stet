@@ -164,13 +164,15 @@ fn lost_free_lines(class: Classroom, saved: Saved) -> List<Text> {
 
 pub fn revise(class: Classroom, saved: Saved, from: Date) -> Revision {
   spec offset = time.days_between(class.calendar.first, from)
+
+  // It's only refused if the first day has changed, or the date isn't a school day in both plans.
   claim succeeds
     == (class.calendar.first == saved.diary.days[0].date
       and 0 <= offset < min(class.calendar.is_open.size, saved.diary.days.size)
       and class.calendar.is_open[offset]
       and saved.diary.days[offset].adult is :teacher(_))
 
-  // The past comes from the saved plan alone, and only the days from the date are planned.
+  // The past: it comes from the saved plan alone, and only the days from the date are planned.
   claim if succeeds {
     result.plan.carryover.past.days == saved.diary.days.filter(day => day.date < from)
       and result.plan.carryover.past.letters
@@ -181,8 +183,8 @@ pub fn revise(class: Classroom, saved: Saved, from: Date) -> Revision {
       and result.plan.class.calendar.is_open == class.calendar.is_open[offset..]
   }
 
-  // A job's first deadline is one gap after it was last due, or the date itself if that has gone
-  // by.
+  // Gaps: a job's first deadline is one gap after it was last due, or the date itself if that has
+  // gone by.
   claim if succeeds {
     result.plan.class.jobs.size == class.jobs.size and every at, job in class.jobs {
       rhythm = result.plan.class.jobs[at].rhythm
@@ -204,7 +206,8 @@ pub fn revise(class: Classroom, saved: Saved, from: Date) -> Revision {
       }
   }
 
-  // Each past day that's left to the teacher although school is now closed is noted, and no other.
+  // Newly closed days: each past day that's left to the teacher although school is now closed is
+  // noted, and no other.
   claim if succeeds {
     result.notices.now_closed.all(day => -offset <= day < 0) and every day in 0..offset {
       result.notices.now_closed.has(day - offset)

@@ -63,7 +63,7 @@ fn roster_of(plan: Plan) -> Roster {
 }
 
 pub fn Saved.new(plan: Plan) -> Saved {
-  // The past is saved as it came, and each stay's letter follows it.
+  // The past: it's saved as it came, and each stay's letter follows it.
   claim result.diary.days.size == plan.carryover.past.days.size + plan.class.calendar.is_open.size
   claim every at, day in plan.carryover.past.days { result.diary.days[at] == day }
   claim result.diary.letters.size == plan.carryover.past.letters.size + plan.stays.size

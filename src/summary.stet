@@ -71,7 +71,7 @@ fn return_warning(plan: Plan) -> Text? {
 fn away_warnings(plan: Plan, stay: Stay) -> List<Text> {
   proved require plan.stays.has(stay)
 
-  // Each trip on a day when the host is away gets a warning, wherever it's to.
+  // Away days: each trip on a day when the host is away gets a warning, wherever it's to.
   claim if stay.host is some(host) {
     result.size == [handovers.collection(plan, stay), handovers.handing_back(plan, stay)].count(
       trip => plan.class.families[host].is_away(trip.day)
@@ -108,13 +108,14 @@ fn closed_warning(plan: Plan, span: Span) -> Text {
 
 // Returns a sentence for each thing that the teacher has to act on.
 pub fn warnings(plan: Plan, notices: Notices) -> List<Text> {
+  // Away days: each warning of a trip is in the list, even a past host's.
   claim every stay in plan.stays {
     every warning in away_warnings(plan, stay) { result.has(warning) }
   }
 
   claim if return_warning(plan) is some(warning) { result.has(warning) }
 
-  // No past day that's now closed is passed over in silence.
+  // Newly closed days: no past day that's now closed is passed over in silence.
   claim every day in notices.now_closed {
     any span in as_spans(notices.now_closed) {
       span.first <= day <= span.last and result.has(closed_warning(plan, span))
