@@ -107,7 +107,7 @@ type Draft {
   to_do: List<Text> = [],
   succession: Succession? = none,
 }
-  claim if @succession is some(succession) { succession.after == Saved(@plan) }
+  claim if @succession is some(succession) { saved.has_letters_of(succession.after, @plan) }
 
 fn plan_afresh(file: cli.File) -> Draft { Draft { plan: Plan(read_class(file)) } }
 
@@ -136,8 +136,9 @@ fn revise_saved(file: cli.File, source: cli.File, from: Date) -> Draft {
   }
 }
 
+// `record` is the plan as it's to be saved.
 fn documents(draft: Draft, record: Saved) -> List<Document> {
-  proved require record == Saved(draft.plan)
+  proved require saved.has_letters_of(record, draft.plan)
   spec made = draft.plan
   spec past_letters = made.carryover.past.letters
 

@@ -62,17 +62,23 @@ fn roster_of(plan: Plan) -> Roster {
   }
 }
 
+// The past letters are there as they came, and each stay's letter follows them.
+pub spec fn has_letters_of(record: Saved, plan: Plan) -> Bool {
+  past = plan.carryover.past.letters
+  record.diary.letters.size == past.size + plan.stays.size
+    and every at, letter in past { record.diary.letters[at] == letter }
+    and every at, stay in plan.stays {
+      letter = record.diary.letters[past.size + at]
+      letter.dates.first == plan.class.calendar.date(stay.days.first)
+        and letter.page == letters.render(plan, stay).text()
+    }
+}
+
 pub fn Saved.new(plan: Plan) -> Saved {
-  // The past: it's saved as it came, and each stay's letter follows it.
+  // The past: its days and letters are saved as they came.
   claim result.diary.days.size == plan.carryover.past.days.size + plan.class.calendar.is_open.size
   claim every at, day in plan.carryover.past.days { result.diary.days[at] == day }
-  claim result.diary.letters.size == plan.carryover.past.letters.size + plan.stays.size
-  claim every at, letter in plan.carryover.past.letters { result.diary.letters[at] == letter }
-  claim every at, stay in plan.stays {
-    letter = result.diary.letters[plan.carryover.past.letters.size + at]
-    letter.dates.first == plan.class.calendar.date(stay.days.first)
-      and letter.page == letters.render(plan, stay).text()
-  }
+  claim has_letters_of(result, plan)
 
   past = plan.carryover.past
   var post = past.letters
