@@ -1,5 +1,5 @@
 #!/bin/sh
-# Runs the built program, $PROGRAM, as README.md says to. It starts in an empty folder.
+# Runs the built program, $PROGRAM, on real folders. It starts in an empty folder.
 set -eu
 
 expect_exit() {
