@@ -2,7 +2,7 @@ import ./class_file { example }
 import ./classes { opening }
 import ./reading { planned, revised, words_of }
 
-const small_class = """
+const class = """
   {opening("2027-01-14", "2027-01-18")}
   job: Feed
     gap: 1 day
@@ -15,7 +15,7 @@ const small_class = """
   """
 
 test "a chart names who does each job, and the adult for each day" {
-  expect words_of(render(planned(small_class + "host: Mr Kim"))) == """
+  expect words_of(render(planned(class + "host: Mr Kim"))) == """
     Who is helping Biscuit?
     Thu 14 Jan 2027 to Sun 17 Jan 2027
     Job | Thursday 14 January | Friday 15 January | Saturday 16 January | Sunday 17 January |
@@ -31,7 +31,7 @@ test "a chart names who does each job, and the adult for each day" {
 }
 
 test "a day with no adult is flagged" {
-  words = words_of(render(planned(small_class)))
+  words = words_of(render(planned(class)))
   expect words.contains("Feed | Ada O | Bo O | Who? | Who? |")
   expect words.contains("Grown-up in charge | Ms Rivera | Ms Rivera | UNCOVERED | UNCOVERED |")
 }
@@ -50,16 +50,16 @@ test "a chart keeps to excuses, and shows no contact details" {
 }
 
 test "a name can't add markup" {
-  html = render(planned(small_class.replace("Ada", "<script>")))
+  html = render(planned(class.replace("Ada", "<script>")))
   expect html.text().contains("&lt;script&gt;") and not html.text().contains("<script")
 }
 
 test "a chart that's revised in mid-week keeps its earlier days, whoever and whatever has gone" {
-  changed = small_class
+  changed = class
     .replace("Ms Rivera", "Mr Cho")
     .replace("child: Ada", "")
     .replace("job: Feed", "job: Water")
-  expect words_of(render(revised(planned(small_class), changed, "2027-01-15"))).starts_with("""
+  expect words_of(render(revised(planned(class), changed, "2027-01-15"))).starts_with("""
     Who is helping Biscuit?
     Thu 14 Jan 2027 to Sun 17 Jan 2027
     Job | Thursday 14 January | Friday 15 January | Saturday 16 January | Sunday 17 January |
@@ -71,6 +71,6 @@ test "a chart that's revised in mid-week keeps its earlier days, whoever and wha
 }
 
 test "dropping a job that's done for the week leaves that week's chart as it was" {
-  without = small_class.replace("job: Weigh\n  gap: 7 days\n  adults only: yes\n", "")
-  expect list(revised(planned(small_class), without, "2027-01-15")) == list(planned(small_class))
+  without = class.replace("job: Weigh\n  gap: 7 days\n  adults only: yes\n", "")
+  expect list(revised(planned(class), without, "2027-01-15")) == list(planned(class))
 }
